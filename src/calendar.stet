@@ -1,0 +1,43 @@
+// Days as numbers, and the lengths of time that rules can state.
+import time
+
+pub type Day = time.DayNumber
+
+pub const first_day = -719_528  // 0000-01-01
+pub const end = 2_932_897       // The day after 9999-12-31, which is where an endless period stops.
+
+pub type DayOrEnd = Int where first_day <= it <= end
+
+pub type Unit = day | week | month | year
+pub type Count = u32 where it >= 1
+pub data Length { count: Count, unit: Unit }
+
+pub Length is Shown {
+  fn text(self) -> Text { Int(@count).with_noun(@unit.name) }
+}
+
+// Returns how many days this length covers if it begins on `day`, as far as the calendar goes. A
+// month that begins on January 31 is over when the last day of February begins.
+pub fn Length.days_from(self, day: Day) -> Int {
+  claim 1 <= result <= end - day
+  claim if @unit is :day { result == min(Int(@count), end - day) }
+  claim if @unit is :week { result == min(7 * Int(@count), end - day) }
+
+  count = Int(@count)
+  match @unit {
+    :day => min(count, end - day)
+    :week => min(7 * count, end - day)
+    :month => days_in_months(day, count)
+    :year => days_in_months(day, 12 * count)
+  }
+}
+
+fn days_in_months(day: Day, months: Int) -> Int {
+  require months >= 1
+  claim 1 <= result <= end - day
+
+  later = date(day).plus_months(months) else return end - day
+  later.day_number() - day
+}
+
+pub fn date(day: Day) -> time.Date { time.Date.from_day_number(day) }
