@@ -53,3 +53,16 @@ pub fn Periods.has(self, day: Day) -> Bool {
 
   @on(day) is not none
 }
+
+// Returns the days on which a period starts or ends.
+pub fn Periods.edges(self) -> List<Day> {
+  claim every day: Day { result.has(day) == (@covers(day) != @covers(day - 1)) }
+
+  var days = List<Day>()
+  for period in @list {
+    days.push(period.from)
+    if period.until < calendar.end { days.push(period.until) }
+  }
+
+  days
+}
