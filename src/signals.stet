@@ -106,15 +106,18 @@ fn Signals.advance(self, day: Day, next: DayOrEnd, edit done: Periods, edit runn
 
 // Whether `done` and `running` say exactly what held before the day `next`.
 spec fn is_derived_until(signals: Signals, next: Int, done: Periods, running: Running?) -> Bool {
-  settled: Int = if running is some(current) { current.from } else { next }
-  (if running is some(current) {
-    current.from < next and signals.days_left(next - 1) is some(left) and left == current.left
-  } else {
-    not signals.holds(next - 1)
-  })
-    and (every period in done.list { period.until < settled })
+  unsettled_from: Int = running?.from else next
+  agrees_on_last_day = match running {
+    some(current) => current.from < next and signals.days_left(next - 1) == current.left
+    none => not signals.holds(next - 1)
+  }
+
+  agrees_on_last_day
+    and (every period in done.list { period.until < unsettled_from })
     and every day: Int {
-      if day < next { signals.holds(day) == (done.covers(day) or day >= settled) }
+      if day < next {
+        signals.holds(day) == (done.covers(day) or day >= unsettled_from)
+      }
     }
 }
 
