@@ -1,0 +1,77 @@
+const sample = """
+  # Every kind of line
+  event given, sold,gone
+  event prüfung-2
+
+  condition away
+    starts on gone
+    lapses after 1 week
+
+  condition spot  # a claim
+    starts on given, sold unless away
+    ends when away lapses while away
+    lapses after 14 days
+    renews when away starts, away ends
+    pauses while away
+  """
+
+test "every kind of line is read" {
+  read_rules = parse(sample)
+  expect read_rules.events == Set.of(["given", "sold", "gone", "prüfung-2"])
+  expect read_rules.conditions[0].lapse == Length { count: 1, unit: :week }
+
+  unless_away = Guard { condition: "away", must_hold: false }
+  while_away = Guard { condition: "away", must_hold: true }
+  expect read_rules.conditions[1] == Condition {
+    name: "spot",
+    clauses: [
+      Clause { effect: :starts, trigger: :event("given"), guard: unless_away },
+      Clause { effect: :starts, trigger: :event("sold"), guard: unless_away },
+      Clause { effect: :ends, trigger: :turn("away", :lapses), guard: while_away },
+      Clause { effect: :renews, trigger: :turn("away", :starts), guard: none },
+      Clause { effect: :renews, trigger: :turn("away", :ends), guard: none },
+    ],
+    lapse: Length { count: 14, unit: :day },
+    paused_by: ["away"],
+  }
+}
+
+test "a file from a Windows editor reads the same" {
+  expect parse("\u{feff}" + sample.replace("\n", "\r\n")) == parse(sample)
+}
+
+// The lines are separated by semicolons, and the first is line 4.
+fn mistake_in(lines: Str) -> Text {
+  _ = parse("event a, b\ncondition c\nstarts on a\n" + lines.replace(";", "\n")) catch mistake {
+    return "{mistake.line}: {mistake.message}"
+  }
+
+  "none"
+}
+
+test mistake_in {
+  "event c"                                   => "4: c is named twice"
+  "condition a"                               => "4: a is named twice"
+  "event d,"                                  => "4: expected a name, but the line ends"
+  "event d;ends on d"                         => "5: expected event or condition, but found \"ends on d\""
+  "stops on b"                                => "4: expected starts, ends, lapses, renews or pauses, but found \"stops on b\""
+  "ends b"                                    => "4: expected on or when, but found \"b\""
+  "ends on x"                                 => "4: no event above this line is named x"
+  "ends on b a"                               => "4: expected the end of the line, but found \"a\""
+  "ends on b unless c"                        => "4: no condition above this one is named c"
+  "lapses in 3 days"                          => "4: expected after, but found \"in 3 days\""
+  "lapses after 0 days"                       => "4: expected a number from 1 to 4294967295, but found \"0 days\""
+  "lapses after 4294967296"                   => "4: expected a number from 1 to 4294967295, but found \"4294967296\""
+  "lapses after 3 hours"                      => "4: expected days, weeks, months or years, but found \"hours\""
+  "lapses after 1 day;lapses after 1 year"    => "5: c already has a lapse"
+  "renews on b"                               => "2: c has no lapse to renew"
+  "ends on b, a"                              => "2: c is started and ended by the same thing"
+  "condition d;ends on a"                     => "4: d has nothing that starts it"
+  "condition d;starts when c lapses"          => "5: c never lapses"
+  "condition d;starts when c stops"           => "5: expected starts, ends or lapses, but found \"stops\""
+  "condition d;starts on a;pauses c"          => "6: expected while, but found \"c\""
+  "condition d;starts on a;pauses while c"    => "4: d has no lapse to pause"
+  "condition d;starts on a while c;ends on a" => "none"
+}
+
+expect parse("") fails Mistake { line: 1, message: "there are no conditions" }
