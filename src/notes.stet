@@ -1,0 +1,150 @@
+// The office's notes. Each has the day that it was recorded, apart from the day that it tells of.
+import unicode
+import ./calendar { Day }
+
+// Two spellings are the same vendor if they have the same key.
+pub type Vendor { pub readonly name: Text, pub readonly key: Text }
+
+// Returns none for a name that's blank or can't be printed.
+pub fn Vendor.named(typed: Str) -> Vendor? {
+  words = typed.chars.map(char => if char.is_space() { " " } else { "{char}" }).join("")
+  name = words.words().list().join(" ")
+  if name.is_empty() or name.chars.any(char => char.is_unsafe_to_print()) { return none }
+
+  Vendor { name, key: unicode.name_key(name) }
+}
+
+pub type Content = happened(event: Text, day: Day) | withdraws(number: Int)
+
+pub data Note { number: Int, recorded: Day, vendor: Vendor, content: Content, remark: Text = "" }
+
+// Notes are only ever added, so a wrong one is withdrawn by a later one.
+pub type Notebook { pub readonly notes: List<Note> = [] }
+  claim every at, note in @notes { note.number == at + 1 }
+  claim every at in 1..@notes.size { @notes[at - 1].recorded <= @notes[at].recorded }
+
+pub type Refusal =
+  | wrong_number(expected: Int)
+  | recorded_before(latest: Day)
+  | no_such_note(Int)
+  | is_a_withdrawal(Int)
+  | other_vendor(Int)
+  | already_withdrawn(Int)
+
+pub Refusal is Shown {
+  fn text(self) -> Text {
+    match self {
+      :wrong_number(expected) => "this should be note {expected}"
+      :recorded_before(latest) => {
+        "the last note was recorded on {calendar.date(latest)}, so the next can't be recorded earlier"
+      }
+      :no_such_note(number) => "there's no note {number}"
+      :is_a_withdrawal(number) =>
+        "note {number} is a withdrawal. To undo it, record the event again"
+      :other_vendor(number) => "note {number} is about another vendor"
+      :already_withdrawn(number) => "note {number} is already withdrawn"
+    }
+  }
+}
+
+pub fn Notebook.new() -> Notebook { Notebook {} }
+
+pub fn Notebook.next_number(self) -> Int { @notes.size + 1 }
+
+pub fn Notebook.note(self, number: Int) -> Note fails Refusal {
+  if not 1 <= number <= @notes.size { fail Refusal.no_such_note(number) }
+
+  @notes[number - 1]
+}
+
+pub fn Notebook.add(edit self, note: Note) fails Refusal {
+  claim @notes == if succeeds { old @notes + [note] } else { old @notes }
+
+  if note.number != @next_number() { fail Refusal.wrong_number(@next_number()) }
+  if @notes.last() is some(last) and note.recorded < last.recorded {
+    fail Refusal.recorded_before(last.recorded)
+  }
+
+  if note.content is :withdraws(number) {
+    target = @note(number)
+    if target.content is :withdraws(_) { fail Refusal.is_a_withdrawal(number) }
+    if target.vendor.key != note.vendor.key { fail Refusal.other_vendor(number) }
+    if @notes[number..].any(later => later.content == note.content) {
+      fail Refusal.already_withdrawn(number)
+    }
+  }
+
+  @notes.push(note)
+}
+
+// Returns what the office knew at the end of `day`.
+pub fn known_on(notes: [Note], day: Day) -> List<Note> {
+  claim every note: Note {
+    result.has(note) == (notes.has(note) and note.recorded <= day)
+  }
+
+  notes.filter(note => note.recorded <= day)
+}
+
+pub proof fn later_notes_are_ignored(notes: [Note], later: [Note], all: [Note], day: Day) {
+  require all == notes + later, every note in later { note.recorded > day }
+  claim known_on(all, day) == known_on(notes, day)
+}
+
+pub fn about(notes: [Note], vendor: Vendor) -> List<Note> {
+  notes.filter(note => note.vendor.key == vendor.key)
+}
+
+// Something that happened. It leaves out when the office heard of it, so that can't matter.
+pub data Event { name: Text, day: Day, note_number: Int }
+
+pub spec fn tells_of(notes: [Note], event: Event) -> Bool {
+  (any note in notes {
+    note.number == event.note_number and note.content == :happened(event.name, event.day)
+  }) and not any note in notes { note.content == :withdraws(event.note_number) }
+}
+
+// Returns the events whose notes haven't been withdrawn.
+pub fn events(notes: [Note]) -> List<Event> {
+  claim every event: Event { result.has(event) == tells_of(notes, event) }
+
+  withdrawn = withdrawn_numbers(notes)
+  var found = List<Event>()
+  for at, note in notes {
+    invariant every event: Event {
+      found.has(event)
+        == (not withdrawn.has(event.note_number) and any i in 0..at {
+          notes[i].number == event.note_number
+            and notes[i].content == :happened(event.name, event.day)
+        })
+    }
+
+    if note.content is :happened(name, day) and not withdrawn.has(note.number) {
+      found.push(Event { name, day, note_number: note.number })
+    }
+  }
+
+  found
+}
+
+pub proof fn lateness_is_ignored(late: [Note], on_time: [Note], event: Event) {
+  require late.size == on_time.size
+  require every at, note in late {
+    on_time[at] == Note { ..note, recorded: on_time[at].recorded }
+  }
+
+  claim events(late).has(event) == events(on_time).has(event)
+}
+
+pub fn withdrawn_numbers(notes: [Note]) -> Set<Int> {
+  claim every number: Int {
+    result.has(number) == any note in notes { note.content == :withdraws(number) }
+  }
+
+  var numbers = Set<Int>()
+  for note in notes {
+    if note.content is :withdraws(number) { numbers.add(number) }
+  }
+
+  numbers
+}
