@@ -1,0 +1,118 @@
+// Applies the rules to one vendor's events.
+import ./calendar { Day }
+import ./notes { Event }
+import ./periods { Cause, Period, Periods, Turn }
+import ./rules { Clause, Condition, Effect, Guard, Rules, Trigger }
+import ./signals { Signals }
+
+// Each condition's periods, in the order of the rules.
+pub type Timeline = Map<Text, Periods>
+
+pub fn derive(rules: Rules, events: [Event]) -> Timeline {
+  var timeline = Timeline()
+  for condition in rules.conditions {
+    derived = Signals {
+      starts: days_of(:starts, condition, events, timeline),
+      ends: days_of(:ends, condition, events, timeline),
+      renewals: days_of(:renews, condition, events, timeline),
+      pauses: condition.paused_by.map(name => periods_of(timeline, name)),
+      lapse: condition.lapse,
+    }.derive()
+
+    timeline[condition.name] = derived
+  }
+
+  timeline
+}
+
+pub fn periods_of(timeline: Timeline, condition: Str) -> read Periods {
+  timeline.get(condition) else panic("a condition is derived before any that names it")
+}
+
+// Finds the days on which the condition's clauses have this effect. If a day has several causes,
+// the first in the rules is kept.
+fn days_of(
+  effect: Effect,
+  condition: Condition,
+  events: [Event],
+  earlier: Timeline,
+) -> Map<Day, Cause> {
+  claim every day: Day {
+    result.has(day) == any clause in condition.clauses {
+      clause.effect == effect and applies(clause, day, events, earlier)
+    }
+  }
+
+  var days = Map<Day, Cause>()
+  for at, clause in condition.clauses {
+    invariant every day: Day {
+      days.has(day) == any i in 0..at {
+        condition.clauses[i].effect == effect
+          and applies(condition.clauses[i], day, events, earlier)
+      }
+    }
+
+    if clause.effect == effect { add_days(edit days, clause, events, earlier) }
+  }
+
+  days
+}
+
+spec fn applies(clause: Clause, day: Day, events: [Event], earlier: Timeline) -> Bool {
+  is_triggered(clause.trigger, day, events, earlier) and match clause.guard {
+    some(guard) =>
+      earlier.get(guard.condition) is some(other) and other.covers(day) == guard.must_hold
+    none => true
+  }
+}
+
+spec fn is_triggered(trigger: Trigger, day: Day, events: [Event], earlier: Timeline) -> Bool {
+  match trigger {
+    :event(name) => any event in events { event.name == name and event.day == day }
+    :turn(condition, turn) => earlier.get(condition) is some(other) and any period in other.list {
+      match turn {
+        :starts => period.from == day
+        :ends => period.until == day
+        :lapses => period.until == day and period.ending is :lapsed(_)
+      }
+    }
+  }
+}
+
+fn add_days(edit days: Map<Day, Cause>, clause: Clause, events: [Event], earlier: Timeline) {
+  claim every day: Day {
+    days.has(day) == ((old days).has(day) or applies(clause, day, events, earlier))
+  }
+
+  for (day, cause) in occurrences(clause.trigger, events, earlier) {
+    if not days.has(day) and allows(clause.guard, day, earlier) { days[day] = cause }
+  }
+}
+
+fn allows(guard: Guard?, day: Day, earlier: Timeline) -> Bool {
+  needed = guard else return true
+  periods_of(earlier, needed.condition).has(day) == needed.must_hold
+}
+
+fn occurrences(trigger: Trigger, events: [Event], earlier: Timeline) -> List<(Day, Cause)> {
+  claim every day: Day {
+    (any found in result { found.0 == day }) == is_triggered(trigger, day, events, earlier)
+  }
+
+  match trigger {
+    :event(name) => events
+      .filter(event => event.name == name)
+      .map(event => (event.day, Cause.note(event.note_number, name)))
+    :turn(condition, turn) => periods_of(earlier, condition).list
+      .filter_map(period => day_of_turn(period, turn))
+      .map(day => (day, Cause.turn(condition, turn)))
+  }
+}
+
+fn day_of_turn(period: Period, turn: Turn) -> Day? {
+  match turn {
+    :starts => period.from
+    :ends => Day.of(period.until)
+    :lapses => if period.ending is :lapsed(_) { Day.of(period.until) } else { none }
+  }
+}
