@@ -1,11 +1,9 @@
 // Reads a rules file, which has one statement on each line. README.md describes the language.
 import scan { Scanner }
 import ./calendar { Count, Length, Unit }
+import ./mistake { Mistake }
 import ./periods { Turn }
 import ./rules { Clause, Condition, Effect, Guard, Rules, Trigger }
-
-// A mistake in a file that staff wrote.
-pub data Mistake { line: Int, message: Text }
 
 pub fn parse(text: Str) -> Rules fails Mistake {
   var parser = Parser {}
