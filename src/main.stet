@@ -1,48 +1,116 @@
-// program [FILE]
-//
-// Reads the named file, or standard input if there's none, passes the bytes to the rules module,
-// and writes the result to standard output.
+// Reads the command line, the files and the date, and prints the answer.
 import cli
 import io
 import system
-import ./starter as rules
+import time
+import zone
+import ./calendar { Day, date }
+import ./mistake { Mistake }
+import ./notes { Notebook, Vendor }
+import ./notes_file
+import ./office { Office }
+import ./reports
+import ./rules { Rules }
+import ./rules_parser
 
-// Reads a file, and writes the result.
-data Options { file: cli.File? }
-
-Options is cli.Cli { file as "FILE" }
-
-// The ways that a run can fail. Each one holds the message for the user.
-type Failure = read_failed(Text) | write_failed(Text)
-
-// This keeps the whole input in memory. If it may be large, use the reader's `each_line` instead.
-fn read_input(file: cli.File?) -> List<u8> {
-  reader = if file is some(named) { io.reader(named.path()) } else { io.stdin() }
-  reader.read_all()
+// Works out what held for a vendor on any day, and what the office knew then. Write dates as
+// 2026-11-27.
+data Options {
+  rules: cli.File?,  // the rules, if they aren't in rules.txt
+  notes: cli.File?,  // the notes, if they aren't in notes.csv
+  command: Command,
 }
 
-// If you add commands that change saved data, have them all save through one function, and check
-// your rules about that data there (`stet doc PROVE-MORE.change`).
-fn run(options: Options) {
-  input = read_input(options.file) catch e { fail Failure.read_failed("{e}") }
-  output = rules.process(input)
-  io.with_stdout(printer => printer(output)) catch e {
-    fail Failure.write_failed("the output is incomplete: {e.text()}")
+type Command =
+  | check                           // look for mistakes in the rules and the notes
+  | timeline(vendor: Text, Asking)  // list a vendor's periods, and why each started and ended
+
+data Asking {
+  known_on: time.Date?,  // ignore the notes that were recorded after this date
+}
+
+Options is cli.Cli { command as "COMMAND" }
+Asking is cli.Cli { known_on as "--known-on DATE" }
+
+// Each holds the message for the user.
+type Failure = refused(Text) | machine_failed(Text)
+
+// A file's path, and its name for messages.
+data Source { path: Path, name: Text }
+
+fn source(given: cli.File?, usual: Path, usual_name: Str) -> Source {
+  file = given else return Source { path: usual, name: usual_name }
+  Source { path: file.path(), name: file.text() }
+}
+
+fn Source.refusal(self, mistake: Mistake) -> Failure {
+  :refused("{@name}, line {mistake.line}: {mistake.message}")
+}
+
+fn Source.read(self) -> Text {
+  io.read_text(@path) catch e { fail Failure.machine_failed("{e}") }
+}
+
+fn Source.parse_notes(self, text: Str, rules: Rules) -> Notebook {
+  notes_file.parse(text, rules.events) catch mistake { fail @refusal(mistake) }
+}
+
+fn today() -> Day {
+  local = zone.local(system.time_zone()) catch e { fail Failure.machine_failed("{e}") }
+  local.to_local(Clock.now()).date.day_number()
+}
+
+fn open_office(notes_source: Source, rules: Rules, known_on: time.Date?) -> Office {
+  book = notes_source.parse_notes(notes_source.read(), rules)
+  if known_on is some(day) { return Office(rules, book.notes, day.day_number()) }
+
+  office = Office(rules, book.notes, today())
+  if book.notes.get(office.notes.size) is some(first_left_out) {
+    warn("the notes from {first_left_out.number} on were recorded after today, and are left out")
+  }
+
+  office
+}
+
+fn find_vendor(office: Office, name: Str) -> Vendor {
+  office.vendor(name)
+    else fail Failure.refused("no note about \"{name}\" was recorded by {date(office.today)}")
+}
+
+fn run(options: Options) -> Text {
+  rules_source = source(options.rules, "rules.txt", "rules.txt")
+  notes_source = source(options.notes, "notes.csv", "notes.csv")
+  rules_text = rules_source.read()
+  rules = rules_parser.parse(rules_text) catch mistake { fail rules_source.refusal(mistake) }
+  match options.command {
+    :check => {
+      office = open_office(notes_source, rules, none)
+      conditions = rules.conditions.size.with_noun("condition")
+      "No mistakes in {conditions} and {office.notes.size.with_noun("note")}.\n"
+    }
+    :timeline(name, asking) => {
+      office = open_office(notes_source, rules, asking.known_on)
+      reports.timeline_of(office, find_vendor(office, name))
+    }
   }
 }
 
-// Prints the message on standard error, with any control characters escaped, and returns the code.
-fn report_error(exit_code: u8, message: Str) -> u8 {
-  io.report(exit_code, "program: {system.unquoted_line(message)}")
-}
+fn warn(message: Str) { Log.line("standing: {system.unquoted_line(message)}") }
 
 fn main() -> u8 {
-  options = cli.read<Options>("program") catch e { return cli.report(e) }
-  run(options) catch failure {
-    return match failure {
-      :read_failed(message) => report_error(2, message)
-      :write_failed(message) => report_error(3, message)
+  options = cli.read<Options>("standing") catch e { return cli.report(e) }
+  answer = run(options) catch failure {
+    (code, message): (u8, Text) = match failure {
+      :refused(message) => (1, message)
+      :machine_failed(message) => (2, message)
     }
+
+    warn(message)
+    return code
+  }
+
+  io.with_stdout(add => add(answer)) catch e {
+    return io.report(3, "standing: output was lost: {e}")
   }
 
   0

@@ -1,0 +1,57 @@
+// Puts the answers into words.
+import unicode
+import ./calendar { Day, DayOrEnd, date }
+import ./notes { Vendor }
+import ./office { Office }
+import ./periods { Cause, Period }
+import ./rules { Condition }
+import ./signals
+import ./timeline { periods_of }
+
+const period_columns: List<Text> = ["first day", "last day", "started by", "ended by"]
+
+pub fn timeline_of(office: Office, vendor: Vendor) -> Text {
+  derived = office.timeline(vendor)
+  var rows: List<List<Text>> = [["condition"] + period_columns]
+  for condition in office.rules.conditions {
+    held = periods_of(derived, condition.name).list
+    if held.is_empty() { rows.push([condition.name, "never"]) }
+    for period in held {
+      rows.push([condition.name] + period_cells(period, condition, office.today))
+    }
+  }
+
+  "{vendor.name}, as known on {date(office.today)}\n{unicode.format_table(rows, [])}"
+}
+
+fn period_cells(period: Period, condition: Condition, today: Day) -> List<Text> {
+  var ending = match period.ending {
+    :open => ""
+    :ended(cause) => cause_text(cause)
+    :lapsed(counted_from) => lapse_text(condition, counted_from, period.until)
+  }
+
+  if period.ending is not :open and period.until > today { ending += " (to come)" }
+
+  ["{date(period.from)}", last_day_text(period.until), cause_text(period.started_by), ending]
+}
+
+fn last_day_text(until: DayOrEnd) -> Text {
+  if until == calendar.end { "no end" } else { "{date(until - 1)}" }
+}
+
+fn cause_text(cause: Cause) -> Text {
+  match cause {
+    :note(number, event) => "{event} (note {number})"
+    :turn(condition, :starts) => "start of {condition}"
+    :turn(condition, :ends) => "end of {condition}"
+    :turn(condition, :lapses) => "lapse of {condition}"
+  }
+}
+
+fn lapse_text(condition: Condition, counted_from: Day, until: DayOrEnd) -> Text {
+  length = condition.lapse else panic("only a condition that has a lapse lapses")
+  paused = until - counted_from - signals.term(length, counted_from)
+  text = "lapse, {length} from {date(counted_from)}"
+  if paused == 0 { text } else { "{text} plus {paused.with_noun("paused day")}" }
+}
