@@ -8,7 +8,7 @@ import ./calendar { Day, date }
 import ./mistake { Mistake }
 import ./notes { Notebook, Vendor }
 import ./notes_file
-import ./office { Office }
+import ./office { Office, Standing }
 import ./reports
 import ./rules { Rules }
 import ./rules_parser
@@ -22,14 +22,22 @@ data Options {
 }
 
 type Command =
-  | check                           // look for mistakes in the rules and the notes
+  | check  // look for mistakes in the rules and the notes
   | timeline(vendor: Text, Asking)  // list a vendor's periods, and why each started and ended
+  | status(vendor: Text?, AskingAboutDay)  // say what held on a day, for one vendor or for all
+  | notes(vendor: Text, Asking)  // list the notes about a vendor
+
+data AskingAboutDay {
+  on: time.Date?,        // the day to ask about, if it isn't today, or the date of --known-on
+  known_on: time.Date?,  // ignore the notes that were recorded after this date
+}
 
 data Asking {
   known_on: time.Date?,  // ignore the notes that were recorded after this date
 }
 
 Options is cli.Cli { command as "COMMAND" }
+AskingAboutDay is cli.Cli { on as "--on DATE", known_on as "--known-on DATE" }
 Asking is cli.Cli { known_on as "--known-on DATE" }
 
 // Each holds the message for the user.
@@ -91,6 +99,20 @@ fn run(options: Options) -> Text {
     :timeline(name, asking) => {
       office = open_office(notes_source, rules, asking.known_on)
       reports.timeline_of(office, find_vendor(office, name))
+    }
+    :status(name, asking) => {
+      office = open_office(notes_source, rules, asking.known_on)
+      day = asking.on?.day_number() else office.today
+      standings: List<Standing> = match name {
+        some(typed) => [office.standing(find_vendor(office, typed), day)]
+        none => office.standings(day)
+      }
+
+      reports.status(office, standings, day)
+    }
+    :notes(name, asking) => {
+      office = open_office(notes_source, rules, asking.known_on)
+      reports.notes_about(office, find_vendor(office, name))
     }
   }
 }

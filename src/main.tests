@@ -46,6 +46,56 @@ test "a withdrawn note still counts on the days before it was withdrawn" with sc
   })
 }
 
+test "status says what held, and where the office then thought otherwise" with scenarios {
+  with_example(() => {
+    expect run_command("status --on 2026-11-20") == printed("""
+      Standing on 2026-11-20, as known on 2027-03-01
+      vendor  badge  trial  established  agreed_absence           spot
+      Ana     yes    no     yes          yes (no, as known then)  yes (no, as known then)
+      Bo      yes    yes    no           no                       yes
+      """)
+    expect run_command("status ANA --known-on 2026-11-20") == printed("""
+      Standing on 2026-11-20, as known on 2026-11-20
+      vendor  badge  trial  established  agreed_absence  spot
+      Ana     yes    no     yes          no              no
+      """)
+    expect run_command("status Bo") == printed("""
+      Standing on 2027-03-01, as known on 2027-03-01
+      vendor  badge  trial  established  agreed_absence  spot
+      Bo      yes    no     yes          no              no
+      """)
+  })
+}
+
+test "notes says how late each was, and which were withdrawn" with scenarios {
+  with_example(() => {
+    expect run_command("notes Bo") == printed("""
+      Bo, as known on 2027-03-01
+      note  recorded    says                              remark
+      6     2026-11-09  induction on 2026-11-09
+      7     2026-11-09  badge_issued on 2026-11-09
+      8     2026-11-10  spot_given on 2026-11-10          library
+      9     2026-11-12  barred on 2026-11-12 [withdrawn]
+      10    2026-11-13  note 9 was wrong                  wrong vendor
+      """)
+    expect run_command("notes Ana").stdout.contains("absence_agreed on 2026-11-04 (23 days late)")
+  })
+}
+
+test "an answer about an earlier date is the same without the later notes" with scenarios {
+  question = each("status", "status Bo --on 2026-12-01", "timeline Ana", "timeline Bo", "notes Bo")
+  (day, known_count) =
+    each(("2026-09-30", 0), ("2026-11-01", 4), ("2026-11-12", 9), ("2026-11-26", 11))
+  with_example(() => {
+    answer = run_command("{question} --known-on {day}")
+    write_file(
+      "notes.csv",
+      example_notes.utf8_lossy().lines().first_items(1 + known_count).join("\n"),
+    )
+    expect run_command("{question} --known-on {day}") == answer
+  })
+}
+
 test "a vendor is unknown until a note about them is recorded" with scenarios {
   with_example(() => {
     expect run_command("timeline Bo --known-on 2026-11-08")

@@ -2,7 +2,7 @@
 import ./calendar { Day }
 import ./notes { Note, Vendor }
 import ./rules { Rules }
-import ./timeline { Timeline }
+import ./timeline { Timeline, periods_of }
 
 pub type Office {
   pub readonly rules: Rules,
@@ -33,5 +33,38 @@ pub fn Office.vendor(self, typed: Str) -> Vendor? {
 }
 
 pub fn Office.timeline(self, vendor: Vendor) -> Timeline {
-  timeline.derive(@rules, notes.events(notes.about(@notes, vendor)))
+  @timeline_from(notes.about(@notes, vendor))
+}
+
+fn Office.timeline_from(self, vendor_notes: [Note]) -> Timeline {
+  timeline.derive(@rules, notes.events(vendor_notes))
+}
+
+// Whether a condition held on a day, and whether the office thought so at the end of that day.
+pub data Holding { holds: Bool, as_known_then: Bool }
+
+// It has a holding for each condition, in the order of the rules.
+pub data Standing { vendor: Vendor, holdings: List<Holding> }
+
+pub fn Office.standing(self, vendor: Vendor, day: Day) -> Standing {
+  @standing_from(vendor, notes.about(@notes, vendor), day)
+}
+
+// Returns every vendor's standing, in order of name.
+pub fn Office.standings(self, day: Day) -> List<Standing> {
+  @notes
+    .group_by(note => note.vendor.key)
+    .map((_, vendor_notes) => @standing_from(vendor_notes[0].vendor, vendor_notes, day))
+    .sorted_by(standing => standing.vendor.key)
+}
+
+fn Office.standing_from(self, vendor: Vendor, vendor_notes: [Note], day: Day) -> Standing {
+  now = @timeline_from(vendor_notes)
+  then = @timeline_from(notes.known_on(vendor_notes, day))
+  holdings = @rules.conditions.map(condition => Holding {
+    holds: periods_of(now, condition.name).has(day),
+    as_known_then: periods_of(then, condition.name).has(day),
+  })
+
+  Standing { vendor, holdings }
 }

@@ -1,8 +1,8 @@
 // Puts the answers into words.
 import unicode
 import ./calendar { Day, DayOrEnd, date }
-import ./notes { Vendor }
-import ./office { Office }
+import ./notes { Note, Vendor }
+import ./office { Holding, Office, Standing }
 import ./periods { Cause, Period }
 import ./rules { Condition }
 import ./signals
@@ -22,6 +22,49 @@ pub fn timeline_of(office: Office, vendor: Vendor) -> Text {
   }
 
   "{vendor.name}, as known on {date(office.today)}\n{unicode.format_table(rows, [])}"
+}
+
+pub fn status(office: Office, standings: [Standing], day: Day) -> Text {
+  var rows: List<List<Text>> = [
+    ["vendor"] + office.rules.conditions.map(condition => condition.name),
+  ]
+  for standing in standings {
+    rows.push([standing.vendor.name] + standing.holdings.map(holding_text))
+  }
+
+  "Standing on {date(day)}, as known on {date(office.today)}\n{unicode.format_table(rows, [])}"
+}
+
+table holding_text(holding: Holding) -> Text {
+  Holding { holds: true, as_known_then: true }   => "yes"
+  Holding { holds: true, as_known_then: false }  => "yes (no, as known then)"
+  Holding { holds: false, as_known_then: true }  => "no (yes, as known then)"
+  Holding { holds: false, as_known_then: false } => "no"
+}
+
+pub fn notes_about(office: Office, vendor: Vendor) -> Text {
+  listed = notes.about(office.notes, vendor)
+  withdrawn = notes.withdrawn_numbers(listed)
+  var rows: List<List<Text>> = [["note", "recorded", "says", "remark"]]
+  for note in listed {
+    mark = if withdrawn.has(note.number) { " [withdrawn]" } else { "" }
+    rows.push(["{note.number}", "{date(note.recorded)}", content_text(note) + mark, note.remark])
+  }
+
+  "{vendor.name}, as known on {date(office.today)}\n{unicode.format_table(rows, [])}"
+}
+
+fn content_text(note: Note) -> Text {
+  match note.content {
+    :happened(event, day) => "{event} on {date(day)}{lateness_text(note.recorded - day)}"
+    :withdraws(number) => "note {number} was wrong"
+  }
+}
+
+fn lateness_text(days_late: Int) -> Text {
+  if days_late == 0 { return "" }
+
+  " ({days_late.abs().with_noun("day")} {if days_late > 0 { "late" } else { "ahead" }})"
 }
 
 fn period_cells(period: Period, condition: Condition, today: Day) -> List<Text> {
