@@ -26,6 +26,7 @@ type Command =
   | timeline(vendor: Text, Asking)  // list a vendor's periods, and why each started and ended
   | status(vendor: Text?, AskingAboutDay)  // say what held on a day, for one vendor or for all
   | notes(vendor: Text, Asking)  // list the notes about a vendor
+  | effect(note: Int)  // show how a note changed the timeline when it was recorded
 
 data AskingAboutDay {
   on: time.Date?,        // the day to ask about, if it isn't today, or the date of --known-on
@@ -113,6 +114,11 @@ fn run(options: Options) -> Text {
     :notes(name, asking) => {
       office = open_office(notes_source, rules, asking.known_on)
       reports.notes_about(office, find_vendor(office, name))
+    }
+    :effect(number) => {
+      book = notes_source.parse_notes(notes_source.read(), rules)
+      note = book.note(number) catch refusal { fail Failure.refused("{refusal}") }
+      reports.effect_of(Office(rules, book.notes, note.recorded), note)
     }
   }
 }

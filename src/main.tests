@@ -96,6 +96,40 @@ test "an answer about an earlier date is the same without the later notes" with 
   })
 }
 
+test "effect shows the days that a late note gave back" with scenarios {
+  with_example(() => {
+    expect run_command("effect 12") == printed("""
+      Note 12 about Ana, recorded on 2026-11-27: absence_agreed on 2026-11-04 (23 days late)
+
+      agreed_absence
+        gains 2026-11-04 to 2026-11-24 (21 days)
+             first day   last day    started by                ended by
+        now  2026-11-04  2026-11-24  absence_agreed (note 12)  sold (note 11)
+
+      spot
+        gains 2026-11-15 to 2026-12-08 (24 days)
+             first day   last day    started by           ended by
+        was  2026-10-05  2026-11-14  spot_given (note 3)  lapse, 14 days from 2026-11-01
+        now  2026-10-05  2026-12-08  spot_given (note 3)  lapse, 14 days from 2026-11-25 (to come)
+      """)
+  })
+}
+
+test "effect shows losses, and leaves out later notes even from the same day" with scenarios {
+  with_example(() => {
+    barred = run_command("effect 9").stdout
+    expect barred.contains("\nspot\n  LOSES 2026-11-12 to 2026-11-23 (12 days)\n")
+    expect barred.contains("\nestablished\n  LOSES every day from 2026-12-07\n")
+    expect run_command("effect 10").stdout.contains("\nspot\n  gains 2026-11-12 to 2026-11-23")
+    expect not run_command("effect 1").stdout.contains("established")
+    expect run_command("effect 11") == printed("""
+      Note 11 about Ana, recorded on 2026-11-25: sold on 2026-11-25
+      It changes nothing in the timeline.
+      """)
+    expect run_command("effect 13") == refused("there's no note 13")
+  })
+}
+
 test "a vendor is unknown until a note about them is recorded" with scenarios {
   with_example(() => {
     expect run_command("timeline Bo --known-on 2026-11-08")

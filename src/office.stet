@@ -36,6 +36,12 @@ pub fn Office.timeline(self, vendor: Vendor) -> Timeline {
   @timeline_from(notes.about(@notes, vendor))
 }
 
+// Returns the vendor's timeline just before this note was recorded, and just after.
+pub fn Office.timelines_around(self, note: Note) -> (Timeline, Timeline) {
+  earlier = notes.about(@notes, note.vendor).filter(other => other.number < note.number)
+  (@timeline_from(earlier), @timeline_from(earlier + [note]))
+}
+
 fn Office.timeline_from(self, vendor_notes: [Note]) -> Timeline {
   timeline.derive(@rules, notes.events(vendor_notes))
 }

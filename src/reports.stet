@@ -1,9 +1,10 @@
 // Puts the answers into words.
 import unicode
 import ./calendar { Day, DayOrEnd, date }
+import ./difference { Span, days_only_in }
 import ./notes { Note, Vendor }
 import ./office { Holding, Office, Standing }
-import ./periods { Cause, Period }
+import ./periods { Cause, Period, Periods }
 import ./rules { Condition }
 import ./signals
 import ./timeline { periods_of }
@@ -52,6 +53,45 @@ pub fn notes_about(office: Office, vendor: Vendor) -> Text {
   }
 
   "{vendor.name}, as known on {date(office.today)}\n{unicode.format_table(rows, [])}"
+}
+
+pub fn effect_of(office: Office, note: Note) -> Text {
+  (before, after) = office.timelines_around(note)
+  var changes = ""
+  for condition in office.rules.conditions {
+    was = periods_of(before, condition.name)
+    now = periods_of(after, condition.name)
+    if was.list != now.list { changes += change_text(condition, was, now, note.recorded) }
+  }
+
+  if changes.is_empty() { changes = "It changes nothing in the timeline.\n" }
+
+  "Note {note.number} about {note.vendor.name}, recorded on {date(note.recorded)}: {content_text(note)}\n{changes}"
+}
+
+fn change_text(condition: Condition, was: Periods, now: Periods, today: Day) -> Text {
+  var text = "\n{condition.name}\n"
+  for span in days_only_in(now, was) { text += "  gains {span_text(span)}\n" }
+  for span in days_only_in(was, now) { text += "  LOSES {span_text(span)}\n" }
+
+  var rows: List<List<Text>> = [[""] + period_columns]
+  for period in was.list.filter(each => now.on(each.from) != each) {
+    rows.push(["was"] + period_cells(period, condition, today))
+  }
+
+  for period in now.list.filter(each => was.on(each.from) != each) {
+    rows.push(["now"] + period_cells(period, condition, today))
+  }
+
+  for line in unicode.format_table(rows, []).lines() { text += "  {line}\n" }
+
+  text
+}
+
+fn span_text(span: Span) -> Text {
+  if span.until == calendar.end { return "every day from {date(span.from)}" }
+
+  "{date(span.from)} to {date(span.until - 1)} ({(span.until - span.from).with_noun("day")})"
 }
 
 fn content_text(note: Note) -> Text {
