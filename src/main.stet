@@ -5,10 +5,11 @@ import system
 import time
 import zone
 import ./calendar { Day, date }
-import ./mistake { Mistake }
+import ./mistake { Mistake, Refused }
 import ./notes { Notebook, Vendor }
 import ./notes_file
 import ./office { Office, Standing }
+import ./recording { Report, Request }
 import ./reports
 import ./rules { Rules }
 import ./rules_parser
@@ -27,6 +28,20 @@ type Command =
   | status(vendor: Text?, AskingAboutDay)  // say what held on a day, for one vendor or for all
   | notes(vendor: Text, Asking)  // list the notes about a vendor
   | effect(note: Int)  // show how a note changed the timeline when it was recorded
+  | record(vendor: Text, event: Text, Recording)  // add a note, and show what it changes
+  | withdraw(note: Int, Withdrawing)  // add a note that an earlier one was wrong
+
+data Recording {
+  on: time.Date?,    // the day that it happened, if that isn't today
+  new_vendor: Bool,  // this is the first note about the vendor
+  remark: Text?,     // anything else to keep with the note
+  dry_run: Bool,     // show what the note would change, and don't add it
+}
+
+data Withdrawing {
+  remark: Text?,  // why the note was wrong
+  dry_run: Bool,  // show what would change, and don't withdraw it
+}
 
 data AskingAboutDay {
   on: time.Date?,        // the day to ask about, if it isn't today, or the date of --known-on
@@ -38,11 +53,9 @@ data Asking {
 }
 
 Options is cli.Cli { command as "COMMAND" }
+Recording is cli.Cli { on as "--on DATE" }
 AskingAboutDay is cli.Cli { on as "--on DATE", known_on as "--known-on DATE" }
 Asking is cli.Cli { known_on as "--known-on DATE" }
-
-// Each holds the message for the user.
-type Failure = refused(Text) | machine_failed(Text)
 
 // A file's path, and its name for messages.
 data Source { path: Path, name: Text }
@@ -52,21 +65,18 @@ fn source(given: cli.File?, usual: Path, usual_name: Str) -> Source {
   Source { path: file.path(), name: file.text() }
 }
 
-fn Source.refusal(self, mistake: Mistake) -> Failure {
-  :refused("{@name}, line {mistake.line}: {mistake.message}")
+fn Source.refusal(self, mistake: Mistake) -> Refused {
+  Refused { message: "{@name}, line {mistake.line}: {mistake.message}" }
 }
 
-fn Source.read(self) -> Text {
-  io.read_text(@path) catch e { fail Failure.machine_failed("{e}") }
-}
+fn Source.read(self) -> Text { io.read_text(@path) }
 
 fn Source.parse_notes(self, text: Str, rules: Rules) -> Notebook {
   notes_file.parse(text, rules.events) catch mistake { fail @refusal(mistake) }
 }
 
 fn today() -> Day {
-  local = zone.local(system.time_zone()) catch e { fail Failure.machine_failed("{e}") }
-  local.to_local(Clock.now()).date.day_number()
+  zone.local(system.time_zone()).to_local(Clock.now()).date.day_number()
 }
 
 fn open_office(notes_source: Source, rules: Rules, known_on: time.Date?) -> Office {
@@ -83,7 +93,51 @@ fn open_office(notes_source: Source, rules: Rules, known_on: time.Date?) -> Offi
 
 fn find_vendor(office: Office, name: Str) -> Vendor {
   office.vendor(name)
-    else fail Failure.refused("no note about \"{name}\" was recorded by {date(office.today)}")
+    else fail Refused { message: "no note about \"{name}\" was recorded by {date(office.today)}" }
+}
+
+fn record(
+  notes_source: Source,
+  rules: Rules,
+  request: Request,
+  remark: Str,
+  is_dry_run: Bool,
+) -> Text {
+  claim if is_dry_run { io.update never called }
+  claim never uses files except [files.read, io.update]
+
+  if is_dry_run {
+    text = io.read_text(notes_source.path) catch io.Error { reason: :missing, .. } { "" }
+    (_, effect) = notes_source.with_request(text, rules, request, remark)
+    return "{effect}\nThis was a dry run, so nothing was recorded.\n"
+  }
+
+  // Runs take turns here, so each note gets a number of its own.
+  var answer = ""
+  io.update(notes_source.path, saved => {
+    text = (saved else []).utf8() else fail io.error(notes_source.path, :not_utf8)
+    (longer, effect) = notes_source.with_request(text, rules, request, remark)
+    answer = effect
+    longer.into_bytes()
+  })
+
+  answer
+}
+
+// Returns the file's text with the new note, and what that note changes.
+fn Source.with_request(
+  self,
+  text: Str,
+  rules: Rules,
+  request: Request,
+  remark: Str,
+) -> (Text, Text) {
+  claim if succeeds { result.0.starts_with(text) }
+
+  var book = @parse_notes(text, rules)
+  note = recording.record(edit book, rules, request, remark, today())
+  effect = reports.effect_of(Office(rules, book.notes, note.recorded), note)
+  (notes_file.with_note(text, note), effect)
 }
 
 fn run(options: Options) -> Text {
@@ -117,8 +171,21 @@ fn run(options: Options) -> Text {
     }
     :effect(number) => {
       book = notes_source.parse_notes(notes_source.read(), rules)
-      note = book.note(number) catch refusal { fail Failure.refused("{refusal}") }
+      note = book.note(number)
       reports.effect_of(Office(rules, book.notes, note.recorded), note)
+    }
+    :record(vendor, event, given) => {
+      report = Report {
+        vendor,
+        is_new_vendor: given.new_vendor,
+        event,
+        day: given.on?.day_number(),
+      }
+
+      record(notes_source, rules, :event(report), given.remark else "", given.dry_run)
+    }
+    :withdraw(number, given) => {
+      record(notes_source, rules, :withdrawal(number), given.remark else "", given.dry_run)
     }
   }
 }
@@ -129,8 +196,10 @@ fn main() -> u8 {
   options = cli.read<Options>("standing") catch e { return cli.report(e) }
   answer = run(options) catch failure {
     (code, message): (u8, Text) = match failure {
-      :refused(message) => (1, message)
-      :machine_failed(message) => (2, message)
+      Refused(refused) => (1, refused.message)
+      notes.Refusal(refusal) => (1, "{refusal}")
+      io.Error(e) => (2, "{e}")
+      zone.UnknownZone(e) => (2, "{e}")
     }
 
     warn(message)

@@ -1,5 +1,8 @@
 // These tests run the real main on a simulated machine, where today is 2027-03-01.
-import server/scenarios { CommandResult, run_command, start_command, write_file }
+import server/scenarios {
+  CommandResult, check_all_or_nothing, check_concurrent, move_clock, read_file, remove_file,
+  run_command, start_command, write_file,
+}
 
 const example_rules: [u8] = embed "../example/rules.txt"
 const example_notes: [u8] = embed "../example/notes.csv"
@@ -168,6 +171,83 @@ test "today is the date in the office's time zone" with scenarios {
   with_example(() => {
     expect run_command("TZ=HST10 timeline Ana").stdout.starts_with("Ana, as known on 2027-02-28\n")
   })
+}
+
+test "a late note changes the past, and not what was known then" with scenarios {
+  with_example(() => {
+    known_before = run_command("timeline Bo --known-on 2027-02-28")
+    answer = run_command("record bo absence_agreed --on 2026-11-20 --remark 'told Jo'")
+    expect answer.stdout.contains("spot\n  gains 2026-11-24 to 2027-01-18 (56 days)\n")
+    expect answer.stdout.contains("lapse, 14 days from 2026-11-10 plus 56 paused days\n")
+    expect run_command("effect 13") == answer
+    expect read_file("notes.csv")
+      == example_notes.utf8_lossy() + "13,2027-03-01,Bo,absence_agreed,2026-11-20,,told Jo\n"
+    expect run_command("timeline Bo --known-on 2027-02-28") == known_before
+  })
+}
+
+test "a withdrawal undoes a note from the day that it's recorded" with scenarios {
+  with_example(() => {
+    expect run_command("withdraw 12").stdout.contains("spot\n  LOSES 2026-11-15 to 2026-12-08")
+    expect not run_command("timeline Ana").stdout.contains("note 12")
+    expect run_command("timeline Ana --known-on 2027-02-28").stdout.contains("note 12")
+  })
+}
+
+test "a dry run or a refusal leaves the notes alone" with scenarios {
+  with_example(() => {
+    expect run_command("withdraw 12 --dry-run").stdout.contains("LOSES")
+    expect run_command("record Ana barred --dry-run").stdout.ends_with("nothing was recorded.\n")
+    expect run_command("record Anna sold")
+      == refused("there are no notes about Anna. If that's spelled right, add --new-vendor")
+    expect run_command("record ana sold --new-vendor")
+      == refused("there's already a vendor named Ana")
+    expect run_command("record ' ' sold --new-vendor")
+      == refused("the vendor's name is blank, or can't be printed")
+    expect run_command("record Ana slod").stderr
+      .starts_with("standing: there's no event named \"slod\". The rules have induction, ")
+    expect run_command("withdraw 9") == refused("note 9 is already withdrawn")
+    expect run_command("withdraw 13") == refused("there's no note 13")
+    expect read_file("notes.csv") == example_notes.utf8_lossy()
+  })
+}
+
+test "the first note creates the file" with scenarios {
+  with_example(() => {
+    remove_file("notes.csv")
+    expect run_command("record Cy induction --new-vendor --dry-run").exit_code == 0
+    expect read_file("notes.csv") is none
+    expect run_command("record Cy induction --new-vendor").stdout.contains("gains 2027-03-01 to")
+    expect run_command("record Cy barred --on 2027-03-03").stdout.contains("(2 days ahead)")
+    expect run_command("check") == printed("No mistakes in 5 conditions and 2 notes.")
+  })
+}
+
+test "a clock that went back can't add to what was known earlier" with scenarios {
+  with_example(() => {
+    expect run_command("record Ana sold").exit_code == 0
+    move_clock(-24h)
+    expect run_command("record Ana sold")
+      == refused("the last note was recorded on 2027-03-01, so the next can't be recorded earlier")
+  })
+}
+
+table Concurrent | arguments: Str {
+  sale           | "record Ana sold"
+  newcomer       | "record Cy induction --new-vendor"
+  withdrawal     | "withdraw 12"
+  reading        | "notes Ana"
+}
+
+test "two commands at once act as if one ran after the other" (
+  first: Concurrent,
+  second: Concurrent,
+) with scenarios {
+  with_example(() => check_concurrent(first.arguments, second.arguments))
+}
+
+test "whatever fails, a note is recorded whole or not at all" with scenarios {
+  with_example(() => check_all_or_nothing("withdraw 12", reads: ["notes Ana"]))
 }
 
 test "a reader that goes away ends the tool with 141" with scenarios {

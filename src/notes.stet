@@ -95,6 +95,11 @@ pub fn about(notes: [Note], vendor: Vendor) -> List<Note> {
   notes.filter(note => note.vendor.key == vendor.key)
 }
 
+// Returns the vendor as their first note spells them, or none if they have no notes.
+pub fn first_spelling(notes: [Note], vendor: Vendor) -> Vendor? {
+  notes.first_where(note => note.vendor.key == vendor.key)?.vendor
+}
+
 // Something that happened. It leaves out when the office heard of it, so that can't matter.
 pub data Event { name: Text, day: Day, note_number: Int }
 

@@ -26,10 +26,8 @@ pub proof fn later_notes_change_nothing(
   claim identical(Office.new(rules, all, day), Office.new(rules, known, day))
 }
 
-// Finds a vendor, as their first note spells them.
 pub fn Office.vendor(self, typed: Str) -> Vendor? {
-  wanted = try Vendor.named(typed)
-  @notes.first_where(note => note.vendor.key == wanted.key)?.vendor
+  notes.first_spelling(@notes, try Vendor.named(typed))
 }
 
 pub fn Office.timeline(self, vendor: Vendor) -> Timeline {
