@@ -34,6 +34,14 @@ END
 expect_exit 0 "$PROGRAM" timeline Ana
 expect_text out 'spot       2020-01-01  2020-01-14'
 
+# Twenty people record at once, and no note is lost.
+for day in $(seq 10 29); do "$PROGRAM" record Ana sold --on "2020-01-$day" > "out.$day" & done
+wait
+expect_exit 0 "$PROGRAM" check
+expect_text out '21 notes'
+expect_exit 0 "$PROGRAM" timeline Ana
+expect_text out 'spot       2020-01-01  2020-02-11'
+
 expect_exit 1 "$PROGRAM" timeline Bo
 expect_exit 2 "$PROGRAM" check --notes missing
 expect_text err 'no such file or folder'
