@@ -15,7 +15,7 @@
 2. My periods of one condition never overlap.
 3. A late note counts from the day that it happened, just as if it had come in on time.
 4. Asking what the office knew on a date ignores everything that was recorded after that date.
-5. I never lose a day because an absence was agreed or a sale was noted, where the rules say that
-   those pause or renew a lapse.
+5. I never lose a day because an absence was agreed or a sale was noted, if all that the rules have
+   those do is pause or renew a lapse.
 6. When a note changes my standing, staff are shown exactly the days that I gain and lose.
 7. A note that was recorded is never lost or altered.

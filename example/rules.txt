@@ -18,7 +18,7 @@ condition established
 
 condition agreed_absence
   starts on absence_agreed
-  ends on came_back, sold
+  ends on came_back
   lapses after 8 weeks
 
 # A vendor keeps their spot by selling at least once a fortnight.

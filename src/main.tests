@@ -26,8 +26,8 @@ test "a late note of an absence saves the spot, but not in what was known before
       badge           2026-10-01  2027-09-30  badge_issued (note 2)     lapse, 1 year from 2026-10-01 (to come)
       trial           2026-10-01  2026-10-28  induction (note 1)        lapse, 4 weeks from 2026-10-01
       established     2026-10-29  no end      lapse of trial
-      agreed_absence  2026-11-04  2026-11-24  absence_agreed (note 12)  sold (note 11)
-      spot            2026-10-05  2026-12-08  spot_given (note 3)       lapse, 14 days from 2026-11-25
+      agreed_absence  2026-11-04  2026-11-24  absence_agreed (note 12)  came_back (note 11)
+      spot            2026-10-05  2026-12-05  spot_given (note 3)       lapse, 14 days from 2026-11-01 plus 21 paused days
       """)
     expect run_command("timeline ana --known-on 2026-11-26") == printed("""
       Ana, as known on 2026-11-26
@@ -107,13 +107,13 @@ test "effect shows the days that a late note gave back" with scenarios {
       agreed_absence
         gains 2026-11-04 to 2026-11-24 (21 days)
              first day   last day    started by                ended by
-        now  2026-11-04  2026-11-24  absence_agreed (note 12)  sold (note 11)
+        now  2026-11-04  2026-11-24  absence_agreed (note 12)  came_back (note 11)
 
       spot
-        gains 2026-11-15 to 2026-12-08 (24 days)
+        gains 2026-11-15 to 2026-12-05 (21 days)
              first day   last day    started by           ended by
         was  2026-10-05  2026-11-14  spot_given (note 3)  lapse, 14 days from 2026-11-01
-        now  2026-10-05  2026-12-08  spot_given (note 3)  lapse, 14 days from 2026-11-25 (to come)
+        now  2026-10-05  2026-12-05  spot_given (note 3)  lapse, 14 days from 2026-11-01 plus 21 paused days (to come)
       """)
   })
 }
@@ -126,7 +126,7 @@ test "effect shows losses, and leaves out later notes even from the same day" wi
     expect run_command("effect 10").stdout.contains("\nspot\n  gains 2026-11-12 to 2026-11-23")
     expect not run_command("effect 1").stdout.contains("established")
     expect run_command("effect 11") == printed("""
-      Note 11 about Ana, recorded on 2026-11-25: sold on 2026-11-25
+      Note 11 about Ana, recorded on 2026-11-25: came_back on 2026-11-25
       It changes nothing in the timeline.
       """)
     expect run_command("effect 13") == refused("there's no note 13")
@@ -186,9 +186,16 @@ test "a late note changes the past, and not what was known then" with scenarios 
   })
 }
 
+test "by the example's rules, a sale during an agreed absence costs no day" with scenarios {
+  with_example(() => {
+    answer = run_command("record Ana sold --on 2026-11-06").stdout
+    expect answer.contains("gains 2026-12-06 to 2026-12-08") and not answer.contains("LOSES")
+  })
+}
+
 test "a withdrawal undoes a note from the day that it's recorded" with scenarios {
   with_example(() => {
-    expect run_command("withdraw 12").stdout.contains("spot\n  LOSES 2026-11-15 to 2026-12-08")
+    expect run_command("withdraw 12").stdout.contains("spot\n  LOSES 2026-11-15 to 2026-12-05")
     expect not run_command("timeline Ana").stdout.contains("note 12")
     expect run_command("timeline Ana --known-on 2027-02-28").stdout.contains("note 12")
   })
