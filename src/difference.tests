@@ -6,6 +6,8 @@ fn only_in(kept: [(Day, DayOrEnd)], removed: [(Day, DayOrEnd)]) -> List<(Int, In
 }
 
 fn periods_from(pairs: [(Day, DayOrEnd)]) -> Periods {
+  require every at in 1..pairs.size { pairs[at - 1].1 < pairs[at].0 }
+
   var made = Periods.new()
   for (from, until) in pairs {
     made.add(Period { from, until, started_by: :note(1, "given"), ending: :lapsed(from) })

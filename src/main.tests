@@ -1,7 +1,7 @@
 // These tests run the real main on a simulated machine, where today is 2027-03-01.
 import server/scenarios {
-  CommandResult, check_all_or_nothing, check_concurrent, move_clock, read_file, remove_file,
-  run_command, start_command, write_file,
+  CommandResult, check_all_or_nothing, check_concurrent, move_clock, read_file, read_file_bytes,
+  remove_file, run_command, start_command, write_file,
 }
 
 const example_rules: [u8] = embed "../example/rules.txt"
@@ -195,8 +195,11 @@ test "by the example's rules, a sale during an agreed absence costs no day" with
 
 test "a withdrawal undoes a note from the day that it's recorded" with scenarios {
   with_example(() => {
-    expect run_command("withdraw 12").stdout.contains("spot\n  LOSES 2026-11-15 to 2026-12-05")
+    expect run_command("withdraw 12 --remark 'never agreed'").stdout
+      .contains("spot\n  LOSES 2026-11-15 to 2026-12-05")
     expect not run_command("timeline Ana").stdout.contains("note 12")
+    expect run_command("notes Ana").stdout.ends_with("never agreed\n")
+    expect run_command("status Ana --on 2026-11-30").stdout.ends_with("no (yes, as known then)\n")
     expect run_command("timeline Ana --known-on 2027-02-28").stdout.contains("note 12")
   })
 }
@@ -214,8 +217,19 @@ test "a dry run or a refusal leaves the notes alone" with scenarios {
     expect run_command("record Ana slod").stderr
       .starts_with("standing: there's no event named \"slod\". The rules have induction, ")
     expect run_command("withdraw 9") == refused("note 9 is already withdrawn")
+    expect run_command("withdraw 10")
+      == refused("note 10 is a withdrawal. To undo it, record the event again")
     expect run_command("withdraw 13") == refused("there's no note 13")
     expect read_file("notes.csv") == example_notes.utf8_lossy()
+  })
+}
+
+test "notes that can't be read aren't replaced" with scenarios {
+  damaged = concat([example_notes, each(copy "13,2026-".bytes, [0xff])])
+  with_example(() => {
+    write_file("notes.csv", damaged)
+    expect run_command("record Ana sold").exit_code == if damaged.utf8() is none { 2 } else { 1 }
+    expect read_file_bytes("notes.csv") == damaged
   })
 }
 
