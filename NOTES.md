@@ -19,3 +19,25 @@
    those do is pause or renew a lapse.
 6. When a note changes my standing, staff are shown exactly the days that I gain and lose.
 7. A note that was recorded is never lost or altered.
+
+## Other rules that a user would notice
+- Today is the date in the machine's time zone. What was known on a date includes all of that day.
+- With `--known-on` and no `--on`, `status` asks about that same date.
+- An event may be dated in the future, as when an absence is agreed ahead. Endings after the date of
+  the answer are marked "to come", and suppose that no more notes arrive.
+- A note can't be recorded on a date before the last note's, so a clock that went back is refused.
+- Notes whose recorded date is after today are left out, with a warning, unless `--known-on` is given.
+- A mistake anywhere in either file stops every command, even one that asks about an earlier date. So
+  an event that any note uses has to stay in the rules.
+- Vendors' names match whatever their case and spacing, but accents count. Names in the rules match
+  exactly. `--new-vendor` is refused for a name that's in use.
+- The same event may be noted twice, and then counts until both notes are withdrawn. A withdrawal
+  can't be withdrawn.
+- A condition that's started on the day that it would end or lapse carries on as one period, so
+  `when … ends` and `when … starts` don't apply on that day.
+- A month from January 31 is over when the last day of February begins. A renewal never shortens the
+  time that's left.
+- The rules are refused if a condition has no start, is renewed or paused but has no lapse, or has an
+  end that the same trigger's start would always undo.
+- `notes.csv` may have more columns, in any order. A cell that a spreadsheet would alter or run is
+  written with a leading `'`, which is dropped when it's read.
