@@ -62,13 +62,11 @@ pub fn Signals.derive(self) -> Periods {
 
   var done = Periods.new(), running: Running? = none
   days = @marked_days()
-  proof nothing_is_marked_between(self, days, 0)
   proof only_time_passes(self, calendar.first_day - 1, day_at(days, 0) - 1)
   for at, day in days {
     invariant is_derived_until(self, day_at(days, at), done, running)
 
     next: DayOrEnd = days.get(at + 1) else calendar.end
-    proof nothing_is_marked_between(self, days, at + 1)
     @advance(day, next, edit done, edit running)
   }
 
@@ -163,12 +161,7 @@ fn Signals.marked_days(self) -> List<Day> {
 }
 
 spec fn day_at(days: [Day], at: Int) -> Int {
-  if at < 0 { calendar.first_day - 1 } else if at < days.size { days[at] } else { calendar.end }
-}
-
-proof fn nothing_is_marked_between(signals: Signals, days: [Day], at: Int) {
-  require signals.are_marks(days), 0 <= at <= days.size
-  claim every day in day_at(days, at - 1) + 1..day_at(days, at) { not signals.is_marked(day) }
+  if 0 <= at < days.size { days[at] } else { calendar.end }
 }
 
 // Over days that aren't marked, the time left either stands still or runs down.

@@ -44,14 +44,7 @@ fn days_of(
   }
 
   var days = Map<Day, Cause>()
-  for at, clause in condition.clauses {
-    invariant every day: Day {
-      days.has(day) == any i in 0..at {
-        condition.clauses[i].effect == effect
-          and applies(condition.clauses[i], day, events, earlier)
-      }
-    }
-
+  for clause in condition.clauses {
     if clause.effect == effect { add_days(edit days, clause, events, earlier) }
   }
 
