@@ -94,14 +94,13 @@ Proved, for all rules and notes:
   recorded.
 - The notes that count as known on a date are exactly those recorded by then.
 - The days gained and lost are exactly the difference between two lists of periods.
-- A new note is dated the day that it's recorded, and the file's new text begins with all of the old.
-  A dry run writes nothing.
+- Adding a note to the file's text keeps all of the old text, and a dry run writes no file.
 
 Only tested:
 - Reading the rules, and joining the steps above into a timeline. These are compared with a separate
   day-by-day model, on generated rules and events.
-- Reading and writing the CSV, finding a vendor's notes, choosing the notes to compare for an effect,
-  the reasons given for a period, and the wording of each answer.
+- Reading and writing the CSV, finding today's date and a vendor's notes, choosing the notes to
+  compare for an effect, the reasons given for a period, and the wording of each answer.
 - That a note is saved whole or not at all after a crash or a power cut, and that none is lost when
   several people record at once.
 - That every command works on 300,000 notes.

@@ -13,6 +13,7 @@ pub data Signals {
 // How many days a start or a renewal on this day is good for.
 pub fn term(lapse: Length?, day: Day) -> Int {
   claim 1 <= result <= calendar.end - day
+  claim if lapse is some(length) { result == length.days_from(day) }
 
   if lapse is some(length) { length.days_from(day) } else { calendar.end - day }
 }
