@@ -16,7 +16,7 @@ data Row {
   remark: Text?,
 }
 
-Row is csv.Csv
+Row is csv.Csv { is_saved = true }
 
 // `events` has the names that the rules declare. An empty text has no notes.
 pub fn parse(text: Str, events: Set<Text>) -> Notebook fails Mistake {
