@@ -1,0 +1,201 @@
+// Generated rules, and a model that follows README.md one day at a time. It has its own calendar,
+// and shares no code with the program.
+
+// The model counts its days from 2023-12-01, so that a leap day comes early.
+pub const origin = 19_692
+
+// December 2023, and then four years.
+const month_lengths: List<Int> =
+  [[31], year_of(29), year_of(28), year_of(28), year_of(28)].flat_map(months => months)
+
+fn year_of(february: Int) -> List<Int> { [31, february, 31, 30, 31, 30, 31, 31, 30, 31, 30, 31] }
+
+// A generated case chooses among a few lapses and days, so that they often meet. The scale says
+// whether those are a few days, or months and years that begin around the ends of months.
+pub table Scale | day_count: Int {
+  days          | 40
+  months        | 850
+}
+
+pub type Kind = a | b | c
+pub type Slot = Int where 0 <= it < 4
+pub type Verb = starts | ends | renews
+pub type Change = starts | ends | lapses
+
+// A Slot chooses among the conditions above, so the first condition ignores those that it's given.
+pub type When = event(Kind) | change(Slot, Change)
+pub type Proviso = always | during(Slot) | outside(Slot)
+pub data Line { verb: Verb, when: When, proviso: Proviso }
+pub type Lines = List<Line> where it.size <= 4
+pub type LapseChoice = Int where 1 <= it <= 6
+pub type Slots = List<Slot> where it.size <= 2
+pub data Plan { lines: Lines, lapse: LapseChoice?, pauses: Slots }
+
+pub type DayChoice = Int where 0 <= it < 24
+pub data Happening { kind: Kind, day: DayChoice }
+
+type Unit = days | weeks | months | years
+
+const long_lapses: [(Int, Unit); 6] = [
+  (1, :months),
+  (2, :months),
+  (1, :years),
+  (4, :weeks),
+  (30, :days),
+  (13, :months),
+]
+
+fn Scale.lapse(self, choice: LapseChoice) -> (Int, Unit) {
+  match self {
+    :days => (choice, :days)
+    :months => long_lapses[choice - 1]
+  }
+}
+
+// On the scale of months, it's from three days before one of these months to its first day.
+pub fn Scale.day(self, choice: DayChoice) -> Int {
+  match self {
+    :days => choice
+    :months => month_start([1, 2, 3, 4, 14, 15][choice / 4]) + choice % 4 - 3
+  }
+}
+
+fn month_start(month: Int) -> Int { month_lengths[..month].sum() }
+
+fn days_in(lapse: (Int, Unit), first: Int) -> Int {
+  (count, unit) = lapse
+  match unit {
+    :days => count
+    :weeks => 7 * count
+    :months => months_later(first, count) - first
+    :years => months_later(first, 12 * count) - first
+  }
+}
+
+fn months_later(day: Int, count: Int) -> Int {
+  var month = 0
+  while month_start(month + 1) <= day { month += 1 }
+
+  month_start(month + count) + min(day - month_start(month), month_lengths[month + count] - 1)
+}
+
+// Each condition is started by an event of its own, and lines that the parser refuses are dropped.
+pub fn made_valid(plans: [Plan]) -> List<Plan> {
+  var valid = List<Plan>()
+  for at, plan in plans {
+    first = Line { verb: :starts, when: :event(Kind.all[at % 3]), proviso: :always }
+    var lines: List<Line> = [first]
+    for drawn in plan.lines {
+      var line = copy drawn
+      if at == 0 { line.proviso = :always }
+      if line.when is :change(slot, change) {
+        if at == 0 or (change is :lapses and valid[slot % at].lapse is none) { continue }
+        line.when = :change(slot % at, change)
+      }
+
+      opposite: Verb = if line.verb is :starts { :ends } else { :starts }
+      if line.verb is :renews {
+        if plan.lapse is not none { lines.push(line) }
+      } else if not lines.any(other => other.verb == opposite and other.when == line.when) {
+        lines.push(line)
+      }
+    }
+
+    pauses: Slots = if at == 0 or plan.lapse is none { [] } else { plan.pauses }
+    valid.push(Plan { lines: lines.first_items(4), lapse: plan.lapse, pauses })
+  }
+
+  valid
+}
+
+pub fn rules_text(plans: [Plan], scale: Scale) -> Text {
+  var text = "event a, b, c\n"
+  for at, plan in plans {
+    text += "condition c{at}\n"
+    if plan.lapse is some(choice) {
+      (count, unit) = scale.lapse(choice)
+      text += "lapses after {count} {unit.name}\n"
+    }
+
+    for slot in plan.pauses { text += "pauses while c{slot % at}\n" }
+    for line in plan.lines {
+      text += match line.when {
+        :event(kind) => "{line.verb.name} on {kind.name}"
+        :change(slot, change) => "{line.verb.name} when c{slot} {change.name}"
+      }
+
+      text += match line.proviso {
+        :always => "\n"
+        :during(slot) => " while c{slot % at}\n"
+        :outside(slot) => " unless c{slot % at}\n"
+      }
+    }
+  }
+
+  text
+}
+
+pub type State = held | not_held | just_ended | just_lapsed
+
+// Returns each condition's state on each day.
+pub fn timeline(plans: [Plan], happenings: [Happening], scale: Scale) -> List<List<State>> {
+  dated = Set.of(happenings.map(each => (each.kind, scale.day(each.day))))
+  var above = List<List<State>>()
+  for plan in plans { above.push(states_of(plan, dated, above, scale)) }
+
+  above
+}
+
+// Each start or renewal has its own count of the days that it allows, and the condition lapses once
+// all of those have run out.
+fn states_of(
+  plan: Plan,
+  dated: Set<(Kind, Int)>,
+  above: [List<State>],
+  scale: Scale,
+) -> List<State> {
+  var states = List<State>(), allowances = List<Int>()
+  for day in 0..scale.day_count {
+    verbs = plan.lines.filter(line => fires(line, day, dated, above)).map(line => line.verb)
+    was_held = states.last() is some(:held)
+    if not was_held { allowances.clear() }
+    if (verbs.has(:starts) or verbs.has(:renews)) and plan.lapse is some(choice) {
+      allowances.push(days_in(scale.lapse(choice), day))
+    }
+
+    if not plan.pauses.any(slot => above[slot % above.size][day] is :held) {
+      for edit left in allowances { left -= 1 }
+    }
+
+    states.push(
+      if verbs.has(:starts) {
+        :held
+      } else if not was_held {
+        :not_held
+      } else if verbs.has(:ends) {
+        :just_ended
+      } else if plan.lapse is not none and allowances.all(left => left < 0) {
+        :just_lapsed
+      } else {
+        :held
+      }
+    )
+  }
+
+  states
+}
+
+fn fires(line: Line, day: Int, dated: Set<(Kind, Int)>, above: [List<State>]) -> Bool {
+  happens = match line.when {
+    :event(kind) => dated.has((kind, day))
+    :change(slot, :starts) => above[slot][day] is :held and above[slot].get(day - 1) != :held
+    :change(slot, :ends) => above[slot][day] is :just_ended | :just_lapsed
+    :change(slot, :lapses) => above[slot][day] is :just_lapsed
+  }
+
+  happens and match line.proviso {
+    :always => true
+    :during(slot) => above[slot % above.size][day] is :held
+    :outside(slot) => above[slot % above.size][day] is not :held
+  }
+}
