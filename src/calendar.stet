@@ -22,6 +22,8 @@ pub fn Length.days_from(self, day: Day) -> Int {
   claim 1 <= result <= end - day
   claim if @unit is :day { result == min(Int(@count), end - day) }
   claim if @unit is :week { result == min(7 * Int(@count), end - day) }
+  claim if @unit is :month { is_months_later(day + result, day, Int(@count)) }
+  claim if @unit is :year { is_months_later(day + result, day, 12 * Int(@count)) }
 
   count = Int(@count)
   match @unit {
@@ -32,9 +34,21 @@ pub fn Length.days_from(self, day: Day) -> Int {
   }
 }
 
+// Whether `later` has the same day of the month as `day`, or else the last day of a shorter month.
+spec fn is_months_later(later: Int, day: Int, months: Int) -> Bool {
+  (from, to) = (time.date_of_epoch_day(day), time.date_of_epoch_day(later))
+  month = 12 * from.year + from.month + months
+  if month > 12 * 9999 + 12 { return later == end }
+
+  later < end
+    and 12 * to.year + to.month == month
+    and to.day == min(from.day, time.month_length(to.year, to.month))
+}
+
 fn days_in_months(day: Day, months: Int) -> Int {
   require months >= 1
   claim 1 <= result <= end - day
+  claim is_months_later(day + result, day, months)
 
   later = date(day).plus_months(months) else return end - day
   later.day_number() - day
