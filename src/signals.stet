@@ -45,6 +45,15 @@ pub spec fn Signals.days_left(self, day: Int) -> Int? {
 
 pub spec fn Signals.holds(self, day: Int) -> Bool { @days_left(day) is not none }
 
+// Other conditions can start or end `when` this one `lapses`, so the kind of ending matters.
+pub spec fn Signals.explains_ending(self, period: Period) -> Bool {
+  match period.ending {
+    :open => period.until == calendar.end
+    :ended(_) => period.until < calendar.end and @ends.has(period.until)
+    :lapsed(_) => period.until < calendar.end and not @ends.has(period.until)
+  }
+}
+
 // A period that hasn't ended yet.
 data Running { from: Day, started_by: Cause, counted_from: Day, left: Int }
 
@@ -60,6 +69,7 @@ fn Running.renew(edit self, day: Day, lapse: Length?) {
 
 pub fn Signals.derive(self) -> Periods {
   claim every day: Int { result.covers(day) == @holds(day) }
+  claim every period in result.list { @explains_ending(period) }
 
   var done = Periods.new(), running: Running? = none
   days = @marked_days()
@@ -112,7 +122,9 @@ spec fn is_derived_until(signals: Signals, next: Int, done: Periods, running: Ru
   }
 
   agrees_on_last_day
-    and (every period in done.list { period.until < unsettled_from })
+    and (every period in done.list {
+      period.until < unsettled_from and signals.explains_ending(period)
+    })
     and every day: Int {
       if day < next {
         signals.holds(day) == (done.covers(day) or day >= unsettled_from)
