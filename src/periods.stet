@@ -24,6 +24,10 @@ pub spec fn Periods.covers(self, day: Int) -> Bool {
   any period in @list { period.from <= day < period.until }
 }
 
+pub spec fn Periods.lapses_on(self, day: Int) -> Bool {
+  any period in @list { period.until == day and period.ending is :lapsed(_) }
+}
+
 pub fn Periods.add(edit self, take period: Period) {
   proved require every earlier in @list { earlier.until < period.from }
   claim @list == old @list + [old period]
@@ -65,4 +69,12 @@ pub fn Periods.edges(self) -> List<Day> {
   }
 
   days
+}
+
+// Since periods never touch, the days that they cover say where each one starts and ends.
+pub proof fn days_show_the_edges(periods: Periods, day: Int) {
+  claim (any period in periods.list { period.from == day })
+    == (periods.covers(day) and not periods.covers(day - 1))
+  claim (any period in periods.list { period.until == day })
+    == (periods.covers(day - 1) and not periods.covers(day))
 }

@@ -1,5 +1,8 @@
 // Applies the rules to one vendor's events.
+part proofs/timeline
+
 import ./calendar { Day }
+import ./meaning
 import ./notes { Event }
 import ./periods { Cause, Period, Periods, Turn }
 import ./rules { Clause, Condition, Effect, Guard, Rules, Trigger }
@@ -8,17 +11,48 @@ import ./signals { Signals }
 // Each condition's periods, in the order of the rules.
 pub type Timeline = Map<Text, Periods>
 
+// Whether the timeline has just the days and the lapses that the rules mean.
+pub spec fn follows(timeline: Timeline, conditions: [Condition], events: [Event]) -> Bool {
+  (every name: Text {
+    every day: Int {
+      has_day(timeline, name, day) == meaning.holds(conditions, events, name, day)
+    }
+  })
+    and every name: Text {
+      every day: Day {
+        has_lapse(timeline, name, day) == meaning.lapses(conditions, events, name, day)
+      }
+    }
+}
+
+pub spec fn has_day(timeline: Timeline, name: Str, day: Int) -> Bool {
+  timeline.get(name) is some(held) and held.covers(day)
+}
+
+pub spec fn has_lapse(timeline: Timeline, name: Str, day: Int) -> Bool {
+  timeline.get(name) is some(held) and held.lapses_on(day)
+}
+
 pub fn derive(rules: Rules, events: [Event]) -> Timeline {
+  claim follows(result, rules.conditions, events)
+
   var timeline = Timeline()
-  for condition in rules.conditions {
-    derived = Signals {
+  for at, condition in rules.conditions {
+    invariant follows(timeline, rules.conditions[..at], events)
+
+    signals = Signals {
       starts: days_of(:starts, condition, events, timeline),
       ends: days_of(:ends, condition, events, timeline),
       renewals: days_of(:renews, condition, events, timeline),
       pauses: condition.paused_by.map(name => periods_of(timeline, name)),
       lapse: condition.lapse,
-    }.derive()
+    }
 
+    spec above = rules.conditions[..at]
+    proof lines_have_their_meaning(condition, above, events, timeline)
+    prove are_called_for(signals, condition, above, events)
+    derived = signals.derive()
+    proof periods_have_their_meaning(derived, signals, condition, above, events)
     timeline[condition.name] = derived
   }
 
@@ -53,8 +87,7 @@ fn days_of(
 
 spec fn applies(clause: Clause, day: Day, events: [Event], earlier: Timeline) -> Bool {
   is_triggered(clause.trigger, day, events, earlier) and match clause.guard {
-    some(guard) =>
-      earlier.get(guard.condition) is some(other) and other.covers(day) == guard.must_hold
+    some(guard) => has_day(earlier, guard.condition, day) == guard.must_hold
     none => true
   }
 }

@@ -1,0 +1,94 @@
+// What the rules mean for one vendor's events, a day at a time. This is README.md's table of lines,
+// written for claims to use. It's never run, and shares only the length of a term with the code.
+import ./calendar
+import ./notes { Event }
+import ./rules { Clause, Condition, Effect }
+import ./signals { term }
+
+// Whether the condition with this name holds on `day`.
+pub spec fn holds(conditions: [Condition], events: [Event], name: Str, day: Int) -> Bool {
+  decreases (conditions.size, 0, 0)
+
+  last = conditions.last() else return false
+  above = conditions[..conditions.size - 1]
+  if last.name != name { return holds(above, events, name, day) }
+
+  days_left(last, above, events, day) is not none
+}
+
+// Whether it stops holding on `day`, though none of its lines ends it.
+pub spec fn lapses(conditions: [Condition], events: [Event], name: Str, day: Int) -> Bool {
+  decreases (conditions.size, 0, 0)
+
+  last = conditions.last() else return false
+  above = conditions[..conditions.size - 1]
+  if last.name != name { return lapses(above, events, name, day) }
+
+  day < calendar.end
+    and days_left(last, above, events, day - 1) is not none
+    and days_left(last, above, events, day) is none
+    and not calls_for(:ends, last, above, events, day)
+}
+
+// This is none if the condition doesn't hold on `day`, and otherwise the number of later days that
+// it has before it lapses.
+pub spec fn days_left(condition: Condition, above: [Condition], events: [Event], day: Int) -> Int? {
+  claim if result is some(left) { left >= 0 }
+  decreases (above.size, 3, max(day - calendar.first_day + 1, 0))
+
+  if day < calendar.first_day or day >= calendar.end { return none }
+  yesterday = days_left(condition, above, events, day - 1)
+  left = if calls_for(:starts, condition, above, events, day) {
+    max(yesterday else 0, term(condition.lapse, day))
+  } else if calls_for(:ends, condition, above, events, day) {
+    return none
+  } else if calls_for(:renews, condition, above, events, day) {
+    max(try yesterday, term(condition.lapse, day))
+  } else {
+    try yesterday
+  }
+
+  if is_paused(condition, above, events, day) { left } else if left > 0 { left - 1 } else { none }
+}
+
+pub spec fn is_paused(condition: Condition, above: [Condition], events: [Event], day: Int) -> Bool {
+  decreases (above.size, 1, 0)
+
+  any name in condition.paused_by { holds(above, events, name, day) }
+}
+
+pub spec fn calls_for(
+  effect: Effect,
+  condition: Condition,
+  above: [Condition],
+  events: [Event],
+  day: Int,
+) -> Bool {
+  decreases (above.size, 2, 0)
+
+  any clause in condition.clauses {
+    clause.effect == effect and applies(clause, above, events, day)
+  }
+}
+
+pub spec fn applies(clause: Clause, above: [Condition], events: [Event], day: Int) -> Bool {
+  decreases (above.size, 1, 0)
+
+  is_triggered = match clause.trigger {
+    :event(name) => happened(events, name, day)
+    :turn(name, :starts) =>
+      holds(above, events, name, day) and not holds(above, events, name, day - 1)
+    :turn(name, :ends) =>
+      holds(above, events, name, day - 1) and not holds(above, events, name, day)
+    :turn(name, :lapses) => lapses(above, events, name, day)
+  }
+
+  is_triggered and match clause.guard {
+    some(guard) => holds(above, events, guard.condition, day) == guard.must_hold
+    none => true
+  }
+}
+
+pub spec fn happened(events: [Event], name: Str, day: Int) -> Bool {
+  any event in events { event.name == name and event.day == day }
+}
