@@ -2,7 +2,7 @@
 // written for claims to use. It's never run, and shares only the length of a term with the code.
 import ./calendar
 import ./notes { Event }
-import ./rules { Clause, Condition, Effect }
+import ./rules { Clause, Condition, Effect, Rules }
 import ./signals { term }
 
 // Whether the condition with this name holds on `day`.
@@ -91,4 +91,36 @@ pub spec fn applies(clause: Clause, above: [Condition], events: [Event], day: In
 
 pub spec fn happened(events: [Event], name: Str, day: Int) -> Bool {
   any event in events { event.name == name and event.day == day }
+}
+
+// A condition's name stands for its own lines, read with the conditions above it.
+pub proof fn name_means_its_lines(rules: Rules, events: [Event], at: Int, day: Int) {
+  require 0 <= at < rules.conditions.size
+  claim holds(rules.conditions, events, rules.conditions[at].name, day)
+    == (days_left(rules.conditions[at], rules.conditions[..at], events, day) is not none)
+
+  conditions_below_change_nothing(rules, events, at, rules.conditions.size, day)
+}
+
+// So each line sees the conditions above it just as they are in the finished timeline.
+pub proof fn conditions_below_change_nothing(
+  rules: Rules,
+  events: [Event],
+  at: Int,
+  count: Int,
+  day: Int,
+) {
+  require 0 <= at < count <= rules.conditions.size
+
+  spec name = rules.conditions[at].name
+  claim holds(rules.conditions[..count], events, name, day)
+    == holds(rules.conditions[..at + 1], events, name, day)
+  claim lapses(rules.conditions[..count], events, name, day)
+    == lapses(rules.conditions[..at + 1], events, name, day)
+
+  decreases count
+
+  if at + 1 < count {
+    conditions_below_change_nothing(rules, events, at, count - 1, day)
+  }
 }

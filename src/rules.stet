@@ -2,9 +2,18 @@
 import ./calendar { Length }
 import ./periods { Turn }
 
-pub data Rules { events: Set<Text> = Set(), conditions: List<Condition> = [] }
+pub type Rules { pub events: Set<Text> = Set(), pub readonly conditions: List<Condition> = [] }
+  claim every at, condition in @conditions { condition.can_follow(@conditions[..at]) }
 
-// A condition only names conditions that come before it, so none can depend on itself.
+pub fn Rules.new() -> Rules { Rules {} }
+
+pub fn Rules.add(edit self, take condition: Condition) {
+  proved require condition.can_follow(@conditions)
+  claim @conditions == old @conditions + [old condition]
+
+  @conditions.push(condition)
+}
+
 pub data Condition {
   name: Text,
   clauses: List<Clause> = [],
@@ -23,4 +32,25 @@ pub data Guard { condition: Text, must_hold: Bool }
 
 pub fn Condition.has_effect(self, effect: Effect) -> Bool {
   @clauses.any(clause => clause.effect == effect)
+}
+
+// A condition has a name of its own, and only names those above it, so none can depend on itself.
+pub spec fn Condition.can_follow(self, above: [Condition]) -> Bool {
+  not has_name(above, @name)
+    and (every name in @paused_by { has_name(above, name) })
+    and every clause in @clauses {
+      clause.trigger.only_names(above) and only_names(clause.guard, above)
+    }
+}
+
+pub spec fn Trigger.only_names(self, above: [Condition]) -> Bool {
+  if self is :turn(name, _) { has_name(above, name) } else { true }
+}
+
+pub spec fn only_names(guard: Guard?, above: [Condition]) -> Bool {
+  if guard is some(needed) { has_name(above, needed.condition) } else { true }
+}
+
+pub spec fn has_name(conditions: [Condition], name: Str) -> Bool {
+  any condition in conditions { condition.name == name }
 }

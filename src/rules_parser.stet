@@ -23,11 +23,12 @@ pub fn parse(text: Str) -> Rules fails Mistake {
 
 // `current` is the condition that's being read, which began on `current_line`.
 type Parser {
-  rules: Rules = Rules {},
+  rules: Rules = Rules.new(),
   line: Int = 1,
   current: Condition? = none,
   current_line: Int = 1,
 }
+  claim if @current is some(condition) { condition.can_follow(@rules.conditions) }
 
 fn Parser.read_statement(edit self, edit words: Scanner) {
   if eat_keyword(edit words, "event") {
@@ -51,6 +52,9 @@ fn Parser.read_statement(edit self, edit words: Scanner) {
 }
 
 fn Parser.read_clause(self, edit words: Scanner, edit condition: Condition) {
+  proved require condition.can_follow(@rules.conditions)
+  claim condition.can_follow(@rules.conditions)
+
   if eat_keyword(edit words, "lapses") {
     if condition.lapse is not none { fail @mistake("{condition.name} already has a lapse") }
     if not eat_keyword(edit words, "after") { fail @expected("after", edit words) }
@@ -67,11 +71,19 @@ fn Parser.read_clause(self, edit words: Scanner, edit condition: Condition) {
     _ = eat_word(edit words)
     triggers = @read_triggers(edit words)
     guard = @read_guard(edit words)
-    for trigger in triggers { condition.clauses.push(Clause { effect, trigger, guard }) }
+    for trigger in triggers {
+      invariant condition.can_follow(@rules.conditions)
+
+      condition.clauses.push(Clause { effect, trigger, guard })
+    }
   }
 }
 
 fn Parser.read_triggers(self, edit words: Scanner) -> List<Trigger> {
+  claim if succeeds {
+    every trigger in result { trigger.only_names(@rules.conditions) }
+  }
+
   is_event = eat_keyword(edit words, "on")
   if not is_event and not eat_keyword(edit words, "when") {
     fail @expected("on or when", edit words)
@@ -104,6 +116,8 @@ fn Parser.read_turn(self, edit words: Scanner) -> Trigger {
 }
 
 fn Parser.read_guard(self, edit words: Scanner) -> Guard? {
+  claim if succeeds { rules.only_names(result, @rules.conditions) }
+
   must_hold = eat_keyword(edit words, "while")
   if not must_hold and not eat_keyword(edit words, "unless") { return none }
 
@@ -153,7 +167,7 @@ fn Parser.finish_condition(edit self) {
     fail Mistake { line: @current_line, message: "{condition.name} {problem}" }
   }
 
-  @rules.conditions.push(condition)
+  @rules.add(condition)
 }
 
 // Finds lines that could never do anything, since their author must have meant something else.
