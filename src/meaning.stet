@@ -124,3 +124,49 @@ pub proof fn conditions_below_change_nothing(
     conditions_below_change_nothing(rules, events, at, count - 1, day)
   }
 }
+
+pub spec fn give_same_days(conditions: [Condition], a: [Event], b: [Event]) -> Bool {
+  every name: Text {
+    every day: Int {
+      holds(conditions, a, name, day) == holds(conditions, b, name, day)
+        and lapses(conditions, a, name, day) == lapses(conditions, b, name, day)
+    }
+  }
+}
+
+pub spec fn tell_the_same(a: [Event], b: [Event]) -> Bool {
+  every name: Text {
+    every day: Int { happened(a, name, day) == happened(b, name, day) }
+  }
+}
+
+// The order of the events, their notes' numbers and any repeats make no difference to the days.
+pub proof fn only_what_happened_matters(conditions: [Condition], a: [Event], b: [Event]) {
+  require tell_the_same(a, b)
+  claim give_same_days(conditions, a, b)
+  decreases conditions.size
+
+  if conditions.last() is some(last) {
+    above = conditions[..conditions.size - 1]
+    only_what_happened_matters(above, a, b)
+    prove every day: Int {
+      days_left(last, above, a, day) == days_left(last, above, b, day)
+    } by {
+      same_days_left(last, above, a, b, day)
+    }
+  }
+}
+
+proof fn same_days_left(
+  condition: Condition,
+  above: [Condition],
+  a: [Event],
+  b: [Event],
+  day: Int,
+) {
+  require tell_the_same(a, b), give_same_days(above, a, b)
+  claim days_left(condition, above, a, day) == days_left(condition, above, b, day)
+  decreases max(day - calendar.first_day + 1, 0)
+
+  if day >= calendar.first_day { same_days_left(condition, above, a, b, day - 1) }
+}

@@ -22,6 +22,13 @@ pub data Note { number: Int, recorded: Day, vendor: Vendor, content: Content, re
 pub type Notebook { pub readonly notes: List<Note> = [] }
   claim every at, note in @notes { note.number == at + 1 }
   claim every at in 1..@notes.size { @notes[at - 1].recorded <= @notes[at].recorded }
+  // A withdrawal is among the same vendor's notes as the one that it withdraws, so it can't be
+  // missed.
+  claim every at, note in @notes {
+    if note.content is :withdraws(number) {
+      1 <= number <= at and @notes[number - 1].vendor.key == note.vendor.key
+    }
+  }
 
 pub type Refusal =
   | wrong_number(expected: Int)

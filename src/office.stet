@@ -1,5 +1,6 @@
 // What the office knew at the end of one day. Every answer is worked out from this alone.
 import ./calendar { Day }
+import ./noted
 import ./notes { Note, Vendor }
 import ./rules { Rules }
 import ./timeline { Timeline, periods_of }
@@ -12,6 +13,9 @@ pub type Office {
   claim every note in @notes { note.recorded <= @today }
 
 pub fn Office.new(take rules: Rules, all_notes: [Note], today: Day) -> Office {
+  claim identical(result.rules, old rules) and result.today == today
+  claim result.notes == all_notes.filter(note => note.recorded <= today)
+
   Office { rules, notes: notes.known_on(all_notes, today), today }
 }
 
@@ -31,17 +35,17 @@ pub fn Office.vendor(self, typed: Str) -> Vendor? {
 }
 
 pub fn Office.timeline(self, vendor: Vendor) -> Timeline {
-  @timeline_from(notes.about(@notes, vendor))
+  claim timeline.is_of(result, @rules, @notes, vendor)
+
+  own = notes.about(@notes, vendor)
+  proof noted.other_vendors_are_ignored(@rules, own, @notes, vendor)
+  timeline.from_notes(@rules, own)
 }
 
 // Returns the vendor's timeline just before this note was recorded, and just after.
 pub fn Office.timelines_around(self, note: Note) -> (Timeline, Timeline) {
   earlier = notes.about(@notes, note.vendor).filter(other => other.number < note.number)
-  (@timeline_from(earlier), @timeline_from(earlier + [note]))
-}
-
-fn Office.timeline_from(self, vendor_notes: [Note]) -> Timeline {
-  timeline.derive(@rules, notes.events(vendor_notes))
+  (timeline.from_notes(@rules, earlier), timeline.from_notes(@rules, earlier + [note]))
 }
 
 // Whether a condition held on a day, and whether the office thought so at the end of that day.
@@ -63,8 +67,8 @@ pub fn Office.standings(self, day: Day) -> List<Standing> {
 }
 
 fn Office.standing_from(self, vendor: Vendor, vendor_notes: [Note], day: Day) -> Standing {
-  now = @timeline_from(vendor_notes)
-  then = @timeline_from(notes.known_on(vendor_notes, day))
+  now = timeline.from_notes(@rules, vendor_notes)
+  then = timeline.from_notes(@rules, notes.known_on(vendor_notes, day))
   holdings = @rules.conditions.map(condition => Holding {
     holds: periods_of(now, condition.name).has(day),
     as_known_then: periods_of(then, condition.name).has(day),

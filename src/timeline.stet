@@ -3,7 +3,8 @@ part proofs/timeline
 
 import ./calendar { Day }
 import ./meaning
-import ./notes { Event }
+import ./noted
+import ./notes { Event, Note, Vendor }
 import ./periods { Cause, Period, Periods, Turn }
 import ./rules { Clause, Condition, Effect, Guard, Rules, Trigger }
 import ./signals { Signals }
@@ -31,6 +32,34 @@ pub spec fn has_day(timeline: Timeline, name: Str, day: Int) -> Bool {
 
 pub spec fn has_lapse(timeline: Timeline, name: Str, day: Int) -> Bool {
   timeline.get(name) is some(held) and held.lapses_on(day)
+}
+
+pub spec fn is_of(timeline: Timeline, rules: Rules, all: [Note], vendor: Vendor) -> Bool {
+  follows(timeline, rules.conditions, noted.events(all, vendor))
+}
+
+// `own` has all of the notes about one vendor, and no others.
+pub fn from_notes(rules: Rules, own: [Note]) -> Timeline {
+  claim every vendor: Vendor {
+    if every note in own { note.vendor.key == vendor.key } { is_of(result, rules, own, vendor) }
+  }
+
+  events = notes.events(own)
+  prove every vendor: Vendor {
+    if every note in own { note.vendor.key == vendor.key } {
+      meaning.give_same_days(rules.conditions, events, noted.events(own, vendor))
+    }
+  } by {
+    prove every name: Text {
+      every day: Int {
+        meaning.happened(events, name, day) == noted.stands(own, vendor, name, day)
+      }
+    }
+
+    meaning.only_what_happened_matters(rules.conditions, events, noted.events(own, vendor))
+  }
+
+  derive(rules, events)
 }
 
 pub fn derive(rules: Rules, events: [Event]) -> Timeline {
