@@ -1,5 +1,6 @@
 // Generated rules, and a model that follows README.md one day at a time. It has its own calendar,
 // and shares no code with the program.
+import time
 
 // The model counts its days from 2023-12-01, so that a leap day comes early.
 pub const origin = 19_692
@@ -199,3 +200,62 @@ fn fires(line: Line, day: Int, dated: Set<(Kind, Int)>, above: [List<State>]) ->
     :outside(slot) => above[slot % above.size][day] is not :held
   }
 }
+
+pub type Who = ana | bo
+pub type Pick = Int where 0 <= it < 8
+pub type Says = tells(Happening) | withdraws(number: Int)
+
+// A note. It's numbered by its place in a list, from 1.
+pub data Entry { who: Who, recorded: Int, says: Says }
+
+// A step adds a note after some days. If it names an earlier note that can be withdrawn, it does
+// that instead.
+pub data Step { who: Who, happening: Happening, wait: Slot, withdrawing: Pick? }
+pub type Steps = [Step; 10]
+
+pub fn entries(steps: [Step]) -> List<Entry> {
+  var made = List<Entry>(), recorded = 0
+  for step in steps {
+    recorded += step.wait
+    if step.withdrawing is some(at) and made.get(at) is some(wrong) and stands(made, at) {
+      made.push(Entry { who: wrong.who, recorded, says: :withdraws(at + 1) })
+    } else {
+      made.push(Entry { who: step.who, recorded, says: :tells(step.happening) })
+    }
+  }
+
+  made
+}
+
+fn stands(all: [Entry], at: Int) -> Bool {
+  all[at].says is :tells(_) and not all.any(entry => entry.says == :withdraws(at + 1))
+}
+
+pub fn happenings_of(who: Who, all: [Entry]) -> List<Happening> {
+  var found = List<Happening>()
+  for at, entry in all {
+    if entry.who == who and stands(all, at) and entry.says is :tells(happening) {
+      found.push(happening)
+    }
+  }
+
+  found
+}
+
+// Every other note has its vendor's name in capitals.
+pub fn notes_text(all: [Entry]) -> Text {
+  var text = "note,recorded,vendor,event,happened,withdraws,remark\n"
+  for at, entry in all {
+    name = if at % 2 == 0 { Text(entry.who.name) } else { entry.who.name.upper_ascii() }
+    says = match entry.says {
+      :tells(happening) => "{happening.kind.name},{date(happening.day)},"
+      :withdraws(number) => ",,{number}"
+    }
+
+    text += "{at + 1},{date(entry.recorded)},{name},{says},\n"
+  }
+
+  text
+}
+
+pub fn date(day: Int) -> Text { "{time.Date.from_day_number(origin + day)}" }

@@ -1,7 +1,7 @@
 // What the rules mean for a vendor, given the office's notes. Like src/meaning.stet, it's only for
 // claims.
 import ./meaning { happened }
-import ./notes { Event, Note, Vendor }
+import ./notes { Event, Note, Notebook, Vendor }
 import ./rules { Rules }
 
 // Whether a note about this vendor tells of the event on that day, and hasn't been withdrawn.
@@ -71,4 +71,50 @@ pub proof fn other_vendors_are_ignored(rules: Rules, a: [Note], b: [Note], vendo
   }
 
   meaning.only_what_happened_matters(rules.conditions, events(a, vendor), events(b, vendor))
+}
+
+// Whether `b` has the notes of `a` in another order, recorded on any days. The note at `at` in `a`
+// is at `places[at]` in `b`, and a withdrawal gives the new number of the note that it withdraws.
+pub spec fn is_reordering(b: [Note], a: [Note], places: [Int]) -> Bool {
+  a.size == places.size
+    and b.size == places.size
+    and (every place in 0..b.size { places.has(place) })
+    and (every i in 0..a.size {
+      every j in 0..a.size { i == j or places[i] != places[j] }
+    })
+    and every at, place in places {
+      0 <= place < b.size and b[place].vendor.key == a[at].vendor.key and match a[at].content {
+        :happened(_, _) => b[place].content == a[at].content
+        :withdraws(number) =>
+          b[place].content is :withdraws(moved) and places.get(number - 1) == moved - 1
+      }
+    }
+}
+
+// However late notes arrive, and in whatever order, they give the same days.
+pub proof fn arrival_is_ignored(
+  rules: Rules,
+  a: Notebook,
+  b: Notebook,
+  places: [Int],
+  vendor: Vendor,
+) {
+  require is_reordering(b.notes, a.notes, places)
+  claim give_same_days(rules, a.notes, b.notes, vendor)
+
+  prove every at, place in places {
+    counts(a.notes[at], a.notes, vendor) == counts(b.notes[place], b.notes, vendor)
+  }
+
+  prove every event: Text {
+    every day: Int {
+      stands(a.notes, vendor, event, day) == stands(b.notes, vendor, event, day)
+    }
+  }
+
+  meaning.only_what_happened_matters(
+    rules.conditions,
+    events(a.notes, vendor),
+    events(b.notes, vendor),
+  )
 }
