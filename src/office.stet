@@ -54,12 +54,29 @@ pub data Holding { holds: Bool, as_known_then: Bool }
 // It has a holding for each condition, in the order of the rules.
 pub data Standing { vendor: Vendor, holdings: List<Holding> }
 
+// "As known then" is what the notes that were recorded by the end of `day` would say alone.
+pub spec fn Standing.is_right(self, rules: Rules, all: [Note], day: Day) -> Bool {
+  known_then = all.filter(note => note.recorded <= day)
+  @holdings.size == rules.conditions.size and every at, condition in rules.conditions {
+    @holdings[at].holds == noted.holds(rules, all, @vendor, condition.name, day)
+      and @holdings[at].as_known_then
+        == noted.holds(rules, known_then, @vendor, condition.name, day)
+  }
+}
+
 pub fn Office.standing(self, vendor: Vendor, day: Day) -> Standing {
+  claim result.vendor == vendor and result.is_right(@rules, @notes, day)
+
   @standing_from(vendor, notes.about(@notes, vendor), day)
 }
 
 // Returns every vendor's standing, in order of name.
 pub fn Office.standings(self, day: Day) -> List<Standing> {
+  claim every standing in result { standing.is_right(@rules, @notes, day) }
+  claim every note in @notes {
+    any standing in result { standing.vendor.key == note.vendor.key }
+  }
+
   @notes
     .group_by(note => note.vendor.key)
     .map((_, vendor_notes) => @standing_from(vendor_notes[0].vendor, vendor_notes, day))
@@ -67,8 +84,21 @@ pub fn Office.standings(self, day: Day) -> List<Standing> {
 }
 
 fn Office.standing_from(self, vendor: Vendor, vendor_notes: [Note], day: Day) -> Standing {
+  proved require vendor_notes == @notes.filter(note => note.vendor.key == vendor.key)
+  claim result.vendor == vendor and result.is_right(@rules, @notes, day)
+
+  known_then = notes.known_on(vendor_notes, day)
+  proof noted.other_vendors_are_ignored(@rules, vendor_notes, @notes, vendor)
+  proof noted.other_vendors_are_ignored(
+    @rules,
+    known_then,
+    @notes.filter(note => note.recorded <= day),
+    vendor,
+  )
   now = timeline.from_notes(@rules, vendor_notes)
-  then = timeline.from_notes(@rules, notes.known_on(vendor_notes, day))
+  then = timeline.from_notes(@rules, known_then)
+  prove timeline.is_of(now, @rules, vendor_notes, vendor),
+    timeline.is_of(then, @rules, known_then, vendor)
   holdings = @rules.conditions.map(condition => Holding {
     holds: periods_of(now, condition.name).has(day),
     as_known_then: periods_of(then, condition.name).has(day),
