@@ -32,7 +32,7 @@ pub fn days_only_in(kept: Periods, removed: Periods) -> List<Span> {
   spans
 }
 
-spec fn includes(spans: [Span], day: Int) -> Bool {
+pub spec fn includes(spans: [Span], day: Int) -> Bool {
   any span in spans { span.from <= day < span.until }
 }
 

@@ -5,6 +5,7 @@ import system
 import time
 import zone
 import ./calendar { Day, date }
+import ./impact
 import ./mistake { Mistake, Refused }
 import ./notes { Notebook, Vendor }
 import ./notes_file
@@ -136,7 +137,7 @@ fn Source.with_request(
 
   var book = @parse_notes(text, rules)
   note = recording.record(edit book, rules, request, remark, today())
-  effect = reports.effect_of(Office(rules, book.notes, note.recorded), note)
+  effect = reports.effect_of(impact.of_note(rules, book, note.number))
   (notes_file.with_note(text, note), effect)
 }
 
@@ -171,8 +172,7 @@ fn run(options: Options) -> Text {
     }
     :effect(number) => {
       book = notes_source.parse_notes(notes_source.read(), rules)
-      note = book.note(number)
-      reports.effect_of(Office(rules, book.notes, note.recorded), note)
+      reports.effect_of(impact.of_note(rules, book, number))
     }
     :record(vendor, event, given) => {
       report = Report {

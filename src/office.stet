@@ -37,15 +37,7 @@ pub fn Office.vendor(self, typed: Str) -> Vendor? {
 pub fn Office.timeline(self, vendor: Vendor) -> Timeline {
   claim timeline.is_of(result, @rules, @notes, vendor)
 
-  own = notes.about(@notes, vendor)
-  proof noted.other_vendors_are_ignored(@rules, own, @notes, vendor)
-  timeline.from_notes(@rules, own)
-}
-
-// Returns the vendor's timeline just before this note was recorded, and just after.
-pub fn Office.timelines_around(self, note: Note) -> (Timeline, Timeline) {
-  earlier = notes.about(@notes, note.vendor).filter(other => other.number < note.number)
-  (timeline.from_notes(@rules, earlier), timeline.from_notes(@rules, earlier + [note]))
+  timeline.of_vendor(@rules, @notes, vendor)
 }
 
 // Whether a condition held on a day, and whether the office thought so at the end of that day.

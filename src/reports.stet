@@ -1,10 +1,11 @@
 // Puts the answers into words.
 import unicode
 import ./calendar { Day, DayOrEnd, date }
-import ./difference { Span, days_only_in }
+import ./difference { Span }
+import ./impact { Change, Impact }
 import ./notes { Note, Vendor }
 import ./office { Holding, Office, Standing }
-import ./periods { Cause, Period, Periods }
+import ./periods { Cause, Period }
 import ./rules { Condition }
 import ./signals
 import ./timeline { periods_of }
@@ -55,25 +56,24 @@ pub fn notes_about(office: Office, vendor: Vendor) -> Text {
   "{vendor.name}, as known on {date(office.today)}\n{unicode.format_table(rows, [])}"
 }
 
-pub fn effect_of(office: Office, note: Note) -> Text {
-  (before, after) = office.timelines_around(note)
+pub fn effect_of(effect: Impact) -> Text {
+  note = effect.note
   var changes = ""
-  for condition in office.rules.conditions {
-    was = periods_of(before, condition.name)
-    now = periods_of(after, condition.name)
-    if was.list != now.list { changes += change_text(condition, was, now, note.recorded) }
-  }
+  for change in effect.changes { changes += change_text(change, effect) }
 
   if changes.is_empty() { changes = "It changes nothing in the timeline.\n" }
 
   "Note {note.number} about {note.vendor.name}, recorded on {date(note.recorded)}: {content_text(note)}\n{changes}"
 }
 
-fn change_text(condition: Condition, was: Periods, now: Periods, today: Day) -> Text {
+fn change_text(change: Change, effect: Impact) -> Text {
+  (condition, today) = (change.condition, effect.note.recorded)
   var text = "\n{condition.name}\n"
-  for span in days_only_in(now, was) { text += "  gains {span_text(span)}\n" }
-  for span in days_only_in(was, now) { text += "  LOSES {span_text(span)}\n" }
+  for span in change.gained { text += "  gains {span_text(span)}\n" }
+  for span in change.lost { text += "  LOSES {span_text(span)}\n" }
 
+  was = periods_of(effect.before, condition.name)
+  now = periods_of(effect.after, condition.name)
   var rows: List<List<Text>> = [[""] + period_columns]
   for period in was.list.filter(each => now.on(each.from) != each) {
     rows.push(["was"] + period_cells(period, condition, today))

@@ -38,6 +38,14 @@ pub spec fn is_of(timeline: Timeline, rules: Rules, all: [Note], vendor: Vendor)
   follows(timeline, rules.conditions, noted.events(all, vendor))
 }
 
+pub fn of_vendor(rules: Rules, all: [Note], vendor: Vendor) -> Timeline {
+  claim is_of(result, rules, all, vendor)
+
+  own = notes.about(all, vendor)
+  proof noted.other_vendors_are_ignored(rules, own, all, vendor)
+  from_notes(rules, own)
+}
+
 // `own` has all of the notes about one vendor, and no others.
 pub fn from_notes(rules: Rules, own: [Note]) -> Timeline {
   claim every vendor: Vendor {

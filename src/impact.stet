@@ -1,0 +1,85 @@
+// How one note changed its vendor's timeline when it was recorded.
+import ./calendar { Day }
+import ./difference { Span, days_only_in, includes }
+import ./noted
+import ./notes { Note, Notebook, Refusal, Vendor }
+import ./rules { Condition, Rules }
+import ./timeline { Timeline, periods_of }
+
+// There's a change for each condition whose periods differ, even if only in their reasons.
+pub data Impact { note: Note, before: Timeline, after: Timeline, changes: List<Change> }
+pub data Change { condition: Condition, gained: List<Span>, lost: List<Span> }
+
+pub spec fn shows_gain(changes: [Change], name: Str, day: Day) -> Bool {
+  any change in changes {
+    change.condition.name == name and includes(change.gained, day)
+  }
+}
+
+pub spec fn shows_loss(changes: [Change], name: Str, day: Day) -> Bool {
+  any change in changes { change.condition.name == name and includes(change.lost, day) }
+}
+
+// Compares the notes before this one with the same notes and this one. Later notes are left out.
+pub fn of_note(rules: Rules, book: Notebook, number: Int) -> Impact fails Refusal {
+  claim succeeds == (1 <= number <= book.notes.size)
+  claim if succeeds {
+    result.note == book.notes[number - 1]
+      and timeline.is_of(result.before, rules, book.notes[..number - 1], result.note.vendor)
+      and timeline.is_of(result.after, rules, book.notes[..number], result.note.vendor)
+  }
+
+  claim if succeeds {
+    every condition in rules.conditions {
+      every day: Day {
+        held = noted.holds(rules, book.notes[..number - 1], result.note.vendor, condition.name, day)
+        holds = noted.holds(rules, book.notes[..number], result.note.vendor, condition.name, day)
+        shows_gain(result.changes, condition.name, day) == (holds and not held)
+          and shows_loss(result.changes, condition.name, day) == (held and not holds)
+      }
+    }
+  }
+
+  note = book.note(number)
+  before = timeline.of_vendor(rules, book.notes[..number - 1], note.vendor)
+  after = timeline.of_vendor(rules, book.notes[..number], note.vendor)
+  changes = changes_between(before, after, rules.conditions)
+  Impact { note, before, after, changes }
+}
+
+fn changes_between(before: Timeline, after: Timeline, conditions: [Condition]) -> List<Change> {
+  claim are_changes(result, before, after, conditions)
+
+  var changes = List<Change>()
+  for at, condition in conditions {
+    invariant are_changes(changes, before, after, conditions[..at])
+
+    was = periods_of(before, condition.name)
+    now = periods_of(after, condition.name)
+    if was.list != now.list {
+      changes.push(Change {
+        condition,
+        gained: days_only_in(now, was),
+        lost: days_only_in(was, now),
+      })
+    }
+  }
+
+  changes
+}
+
+spec fn are_changes(
+  changes: [Change],
+  before: Timeline,
+  after: Timeline,
+  conditions: [Condition],
+) -> Bool {
+  every name: Text {
+    every day: Day {
+      (held, holds) = (timeline.has_day(before, name, day), timeline.has_day(after, name, day))
+      shows_gain(changes, name, day) == (rules.has_name(conditions, name) and holds and not held)
+        and shows_loss(changes, name, day)
+          == (rules.has_name(conditions, name) and held and not holds)
+    }
+  }
+}
