@@ -3,6 +3,7 @@ import server/scenarios {
   CommandResult, check_all_or_nothing, check_concurrent, move_clock, read_file, read_file_bytes,
   remove_file, run_command, start_command, write_file,
 }
+import ./model { DayChoice, Entry, Plan, State, Steps, Who }
 
 const example_rules: [u8] = embed "../example/rules.txt"
 const example_notes: [u8] = embed "../example/notes.csv"
@@ -277,4 +278,159 @@ test "a reader that goes away ends the tool with 141" with scenarios {
     process.close_output()
     expect process.wait_for_exit(1m) == 141
   })
+}
+
+// The tests below compare what the commands print with the model, on generated rules and notes.
+fn with_office(plans: [Plan], entries: [Entry], scene: fn()) {
+  scenarios.run(main, autostart: false, () => {
+    write_file("rules.txt", model.rules_text(plans, :days))
+    write_file("notes.csv", model.notes_text(entries))
+    scene()
+  })
+}
+
+// For each condition, whether the model has it hold on each day.
+fn held_days(plans: [Plan], entries: [Entry], who: Who) -> List<List<Bool>> {
+  model.timeline(plans, model.happenings_of(who, entries), :days)
+    .map(states => states.map(state => state is :held))
+}
+
+fn recorded_by(entries: [Entry], day: Int) -> List<Entry> {
+  entries.filter(entry => entry.recorded <= day)
+}
+
+// Returns the lines of a command's answer, in small letters and with single spaces.
+fn lines_of(arguments: Str) -> List<Text> {
+  answer = run_command(arguments)
+  expect answer.exit_code == 0 and answer.stderr == ""
+  answer.stdout.lower_ascii().lines().map(line => line.words().list().join(" "))
+}
+
+// Returns those of the model's days that are from `first` to `last`.
+fn days_between(first: Str, last: Str) -> List<Int> {
+  List
+    .filled_by(model.Scale.days.day_count, day => day)
+    .filter(day => first <= model.date(day) <= last)
+}
+
+test "status gives the model's answers, now and as known then" (
+  drawn: [Plan; 4],
+  steps: Steps,
+  day: DayChoice,
+  known_on: DayChoice,
+) with scenarios {
+  (plans, entries) = (model.made_valid(drawn), model.entries(steps))
+  known = recorded_by(entries, known_on)
+  with_office(plans, entries, () => {
+    dates = "--on {model.date(day)} --known-on {model.date(known_on)}"
+    var rows = List<Text>()
+    for who in Who.all.filter(each => known.any(entry => entry.who == each)) {
+      (now, then) = (held_days(plans, known, who), held_days(plans, recorded_by(known, day), who))
+      var row = Text(who.name)
+      for at in 0..plans.size {
+        row += if now[at][day] { " yes" } else { " no" }
+        if then[at][day] and not now[at][day] { row += " (yes, as known then)" }
+        if now[at][day] and not then[at][day] { row += " (no, as known then)" }
+      }
+
+      expect lines_of("status {who.name} {dates}")[2..] == [row]
+      rows.push(row)
+    }
+
+    expect lines_of("status {dates}")[2..] == rows
+  })
+}
+
+test "timeline lists the model's days, as known on any date" (
+  drawn: [Plan; 4],
+  steps: Steps,
+  later: DayChoice,
+) with scenarios {
+  (plans, entries) = (model.made_valid(drawn), model.entries(steps))
+  (who, known_on) = (entries[0].who, entries[0].recorded + later)
+  with_office(plans, entries, () => {
+    var listed = List.filled(plans.size, List.filled(model.Scale.days.day_count, false))
+    for line in lines_of("timeline {who.name} --known-on {model.date(known_on)}")[2..] {
+      [name, first, last, ..] = line.words().list() else continue
+      at = name.trim_prefix("c").to_int() else panic("a row begins with a condition")
+      for day in days_between(first, if last == "no" { "9999" } else { last }) {
+        listed[at][day] = true
+      }
+    }
+
+    expect listed == held_days(plans, recorded_by(entries, known_on), who)
+  })
+}
+
+// Returns an item such as "c1 loses 7" for each day that the command says is gained or lost.
+fn changes_shown(arguments: Str) -> List<Text> {
+  var shown = List<Text>(), condition = ""
+  for line in lines_of(arguments) {
+    words = line.words().list()
+    if words is [name] { condition = name }
+    if words.first() is not some("gains" | "loses") { continue }
+    days = if words[1] == "every" {
+      days_between(words[4], "9999")
+    } else {
+      days_between(words[1], words[3])
+    }
+
+    for day in days { shown.push("{condition} {words[0]} {day}") }
+  }
+
+  shown.sorted()
+}
+
+// Returns the same for what the last of these notes changes in the model.
+fn changes_expected(plans: [Plan], entries: [Entry]) -> List<Text> {
+  who = entries[entries.size - 1].who
+  before = held_days(plans, entries[..entries.size - 1], who)
+  var expected = List<Text>()
+  for at, days in held_days(plans, entries, who) {
+    for day, holds in days {
+      if holds != before[at][day] {
+        expected.push("c{at} {if holds { "gains" } else { "loses" }} {day}")
+      }
+    }
+  }
+
+  expected.sorted()
+}
+
+test "effect shows just the days that the model gains and loses" (drawn: [Plan; 4], steps: Steps)
+    with scenarios {
+  (plans, entries) = (model.made_valid(drawn), model.entries(steps))
+  with_office(
+    plans,
+    entries,
+    () => for number in 1..=entries.size {
+      expect changes_shown("effect {number}") == changes_expected(plans, entries[..number])
+    },
+  )
+}
+
+test "so do record and withdraw, with or without a dry run" (drawn: [Plan; 4], steps: Steps)
+    with scenarios {
+  (plans, entries) = (model.made_valid(drawn), model.entries(steps))
+  with_office(
+    plans,
+    [],
+    () => for at, entry in entries {
+      flag = if entries[..at].any(earlier => earlier.who == entry.who) {
+        ""
+      } else {
+        " --new-vendor"
+      }
+
+      arguments = match entry.says {
+        :tells(event) =>
+          "record {entry.who.name} {event.kind.name} --on {model.date(event.day)}{flag}"
+        :withdraws(number) => "withdraw {number}"
+      }
+
+      expected = changes_expected(plans, entries[..at + 1])
+      expect changes_shown("{arguments} --dry-run") == expected
+      expect changes_shown(arguments) == expected
+    },
+  )
 }
