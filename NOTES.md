@@ -13,10 +13,19 @@
 ## Rules that must always hold
 1. What I hold, I keep until an event or a stated lapse ends it.
 2. My periods of one condition never overlap.
-3. A late note counts from the day that it happened, just as if it had come in on time.
+3. A late note counts from the day that it happened, just as if it had come in on time. So the same
+   notes give me the same days in whatever order they arrive.
 4. Asking what the office knew on a date ignores everything that was recorded after that date.
-5. I never lose a day because an absence was agreed or a sale was noted, if all that the rules have
-   those do is pause or renew a lapse.
+5. One more note of an event, such as an agreed absence or a sale, never costs me a day of a condition
+   that the event can only help. The event *touches* a condition that names it, or that names a
+   condition which it touches. It can *only help* a condition if all of these are true:
+   - None of the condition's `ends` lines is `on` the event.
+   - None of its `when`s names a touched condition.
+   - Any other touched condition that it names is one that the event can only help, and comes after
+     `pauses while`, after `while` in a `starts` or `renews` line, or after `unless` in an `ends` line.
+
+   Other conditions can lose days. If an absence pauses my trial, then a condition that
+   `starts when trial lapses` starts later, and staff are shown those days as lost.
 6. When a note changes my standing, staff are shown exactly the days that I gain and lose.
 7. A note that was recorded is never lost or altered.
 
