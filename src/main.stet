@@ -15,6 +15,9 @@ import ./reports
 import ./rules { Rules }
 import ./rules_parser
 
+// Every change to a file goes through `record`, which can only add a note.
+claim never uses files except [files.read, record]
+
 // Works out what held for a vendor on any day, and what the office knew then. Write dates as
 // 2026-11-27.
 data Options {
@@ -106,6 +109,7 @@ fn record(
 ) -> Text {
   claim if is_dry_run { io.update never called }
   claim never uses files except [files.read, io.update]
+  claim io.update.calls.size <= 1
 
   if is_dry_run {
     text = io.read_text(notes_source.path) catch io.Error { reason: :missing, .. } { "" }
@@ -116,6 +120,12 @@ fn record(
   // Runs take turns here, so each note gets a number of its own.
   var answer = ""
   io.update(notes_source.path, saved => {
+    claim if succeeds {
+      (saved else []).utf8() is some(before)
+        and result.utf8() is some(after)
+        and adds_one_note(after, before, rules)
+    }
+
     text = (saved else []).utf8() else fail io.error(notes_source.path, :not_utf8)
     (longer, effect) = notes_source.with_request(text, rules, request, remark)
     answer = effect
@@ -133,12 +143,27 @@ fn Source.with_request(
   request: Request,
   remark: Str,
 ) -> (Text, Text) {
-  claim if succeeds { result.0.starts_with(text) }
+  claim if succeeds { adds_one_note(result.0, text, rules) }
 
   var book = @parse_notes(text, rules)
   note = recording.record(edit book, rules, request, remark, today())
-  effect = reports.effect_of(impact.of_note(rules, book, note.number))
-  (notes_file.with_note(text, note), effect)
+  longer = notes_file.with_note(text, note)
+  if not notes_file.reads_as(longer, rules.events, book) {
+    fail Refused {
+      message: "{@name} wouldn't read back the same with this note, so it wasn't recorded",
+    }
+  }
+
+  (longer, reports.effect_of(impact.of_note(rules, book, note.number)))
+}
+
+// Whether `longer` keeps all of `text`, and reads as the same notes and one more.
+spec fn adds_one_note(longer: Str, text: Str, rules: Rules) -> Bool {
+  longer.starts_with(text)
+    and notes_file.parse(text, rules.events) returns before
+    and notes_file.parse(longer, rules.events) returns after
+    and after.notes.size == before.notes.size + 1
+    and before.notes.is_prefix_of(after.notes)
 }
 
 fn run(options: Options) -> Text {

@@ -80,6 +80,15 @@ pub fn with_note(text: Str, note: Note) -> Text {
   text + added
 }
 
+// The CSV library doesn't promise enough to prove that a new row leaves the others reading as they
+// did, so this is asked of each text before it's saved.
+pub fn reads_as(text: Str, events: Set<Text>, expected: Notebook) -> Bool {
+  claim result == (parse(text, events) returns book and book.notes == expected.notes)
+
+  book = parse(text, events) catch _ { return false }
+  book.notes == expected.notes
+}
+
 fn addition(text: Str, note: Note) -> Text {
   line_ending: csv.LineEnding = if text.contains("\r\n") { :crlf } else { :lf }
   var writer = csv.Writer.for_people(',', line_ending: line_ending)

@@ -56,3 +56,93 @@ test mistake_in {
 }
 
 expect parse("name,day\n", sold) fails Mistake { line: 1, message: "there's no column named note" }
+
+// The ways in which a file that was written by hand or by a spreadsheet can differ from ours.
+type Column = note | recorded | vendor | event | happened | withdraws | remark | other | unnamed
+type Ending = nothing | newline | blank_line
+type Remarks = List<Text> where it.size <= 3
+data Layout { first_columns: List<Column>, has_mark: Bool, is_crlf: Bool, ending: Ending }
+
+fn written_by_hand(layout: Layout, remarks: [Text]) -> Text {
+  var columns = List<Column>()
+  for column in layout.first_columns + Column.all[..7] {
+    if column is :unnamed or not columns.has(column) { columns.push(column) }
+  }
+
+  var rows: List<Text> = [
+    columns.map(column => if column is :unnamed { Text("") } else { Text(column.name) }).join(","),
+  ]
+  for at, remark in remarks {
+    rows.push(columns.map(column => cell(column, at + 1, remark)).join(","))
+  }
+
+  newline = if layout.is_crlf { "\r\n" } else { "\n" }
+  mark = if layout.has_mark { "\u{feff}" } else { "" }
+  "{mark}{rows.join(newline)}{newline.repeat(Int(layout.ending))}"
+}
+
+fn cell(column: Column, number: Int, remark: Str) -> Text {
+  match column {
+    :note => "{number}"
+    :recorded | :happened => "1970-01-01"
+    :vendor => "Bo"
+    :event => "sold"
+    :withdraws | :unnamed => ""
+    :remark | :other => "\"{remark.replace("\"", "\"\"")}\""
+  }
+}
+
+// A note that didn't read back would be refused, so this shows that staff aren't turned away.
+fn expect_row_is_added(layout: Layout, remarks: [Text], name: Str, remark: Str) {
+  text = written_by_hand(layout, remarks)
+  var book = parse(text, sold)
+  expect book.notes.size == remarks.size
+
+  vendor = Vendor.named(name) else Vendor.named("Ana") else panic("that's a name")
+  note = Note {
+    number: remarks.size + 1,
+    recorded: 7,
+    vendor,
+    content: :happened("sold", 3),
+    remark,
+  }
+
+  longer = with_note(text, note)
+  expect not reads_as(longer, sold, book)
+  book.add(note)
+  expect reads_as(longer, sold, book)
+}
+
+test "the old notes read the same once a row is added, however the file is laid out" (
+  layout: Layout,
+  remarks: Remarks,
+  name: Text,
+  remark: Text,
+) {
+  expect_row_is_added(layout, remarks, name, remark)
+}
+
+test "so they do when remarks have quotes and line breaks" (layout: Layout) {
+  awkward: List<Text> = [
+    "",
+    "\"",
+    "\r",
+    "\n",
+    "\r\n",
+    ",",
+    "'",
+    " ",
+    "\u{feff}",
+    "\u{0}",
+    "=1\n'=2",
+  ]
+  for earlier in awkward {
+    for remark in awkward { expect_row_is_added(layout, [earlier], "Ana", remark) }
+  }
+}
+
+test "a text that alters a note, or can't be read, doesn't read the same" {
+  unfinished = header + first_row.trim_end()
+  expect reads_as(unfinished, sold, parse(unfinished, sold))
+  expect not reads_as(unfinished + each("x", "\"", ","), sold, parse(unfinished, sold))
+}
