@@ -18,7 +18,6 @@ pub proof fn nothing_is_lost_without_a_reason(rules: Rules, events: [Event], at:
   claim calls_for(:ends, condition, above, events, day)
     or (condition.lapse is not none and not is_paused(condition, above, events, day))
 
-  meaning.name_means_its_lines(rules, events, at, day - 1)
   meaning.name_means_its_lines(rules, events, at, day)
   if condition.lapse is none { outlasts_the_calendar(condition, above, events, day - 1) }
 }
@@ -70,9 +69,6 @@ pub proof fn nothing_holds_without_a_start(rules: Rules, events: [Event], at: In
   require not holds(rules.conditions, events, condition.name, day - 1)
 
   claim calls_for(:starts, condition, rules.conditions[..at], events, day)
-
-  meaning.name_means_its_lines(rules, events, at, day - 1)
-  meaning.name_means_its_lines(rules, events, at, day)
 }
 
 // Whether, up to `last`, `after` gives the condition all the starts, renewals and pauses that

@@ -51,9 +51,7 @@ fn changes_between(before: Timeline, after: Timeline, conditions: [Condition]) -
   claim are_changes(result, before, after, conditions)
 
   var changes = List<Change>()
-  for at, condition in conditions {
-    invariant are_changes(changes, before, after, conditions[..at])
-
+  for condition in conditions {
     was = periods_of(before, condition.name)
     now = periods_of(after, condition.name)
     if was.list != now.list {

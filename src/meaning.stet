@@ -98,8 +98,6 @@ pub proof fn name_means_its_lines(rules: Rules, events: [Event], at: Int, day: I
   require 0 <= at < rules.conditions.size
   claim holds(rules.conditions, events, rules.conditions[at].name, day)
     == (days_left(rules.conditions[at], rules.conditions[..at], events, day) is not none)
-
-  conditions_below_change_nothing(rules, events, at, rules.conditions.size, day)
 }
 
 // So each line sees the conditions above it just as they are in the finished timeline.

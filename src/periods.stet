@@ -70,11 +70,3 @@ pub fn Periods.edges(self) -> List<Day> {
 
   days
 }
-
-// Since periods never touch, the days that they cover say where each one starts and ends.
-pub proof fn days_show_the_edges(periods: Periods, day: Int) {
-  claim (any period in periods.list { period.from == day })
-    == (periods.covers(day) and not periods.covers(day - 1))
-  claim (any period in periods.list { period.until == day })
-    == (periods.covers(day - 1) and not periods.covers(day))
-}

@@ -71,11 +71,7 @@ fn Parser.read_clause(self, edit words: Scanner, edit condition: Condition) {
     _ = eat_word(edit words)
     triggers = @read_triggers(edit words)
     guard = @read_guard(edit words)
-    for trigger in triggers {
-      invariant condition.can_follow(@rules.conditions)
-
-      condition.clauses.push(Clause { effect, trigger, guard })
-    }
+    for trigger in triggers { condition.clauses.push(Clause { effect, trigger, guard }) }
   }
 }
 

@@ -28,16 +28,6 @@ proof fn lines_have_their_meaning(
       applies(clause, day, events, earlier) == meaning.applies(clause, above, events, day)
     }
   }
-
-  prove every clause in condition.clauses {
-    every day: Day {
-      applies(clause, day, events, earlier) == meaning.applies(clause, above, events, day)
-    }
-  } by {
-    if clause.trigger is :turn(name, _) and earlier.get(name) is some(other) {
-      periods.days_show_the_edges(other, day)
-    }
-  }
 }
 
 proof fn periods_have_their_meaning(
@@ -61,8 +51,6 @@ proof fn periods_have_their_meaning(
       == (derived.covers(day - 1)
         and not derived.covers(day)
         and not meaning.calls_for(:ends, condition, above, events, day))
-  } by {
-    periods.days_show_the_edges(derived, day)
   }
 }
 
