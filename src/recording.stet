@@ -21,6 +21,16 @@ pub fn record(
     result.recorded == today and book.notes == (old book).notes + [result]
   }
 
+  // It tells of the day that staff gave, and is filed under the vendor that they named.
+  claim if succeeds {
+    match request {
+      :event(report) => result.content == :happened(report.event, report.day else today)
+        and Vendor.named(report.vendor) is some(typed)
+        and typed.key == result.vendor.key
+      :withdrawal(wrong) => result.content == :withdraws(wrong)
+    }
+  }
+
   (vendor, content): (Vendor, Content) = match request {
     :event(report) => (vendor_of(report, book), content_of(report, rules, today))
     :withdrawal(wrong) => (book.note(wrong).vendor, :withdraws(wrong))
