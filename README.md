@@ -81,26 +81,43 @@ counts as an end. A `starts`, `ends` or `renews` line can finish with `while CON
 
 ## What's proved, and what's tested
 
+[src/meaning.stet](src/meaning.stet) says what the table above means, one day at a time, and
+[src/noted.stet](src/noted.stet) says which notes count. The proofs start from the rules and notes as
+they were read, and stop before an answer is put into words. They don't rule out a crash.
+
 Proved, for all rules and notes:
-- A condition's periods never overlap.
-- The days on which a condition is started, ended or renewed are just those that its lines call for,
-  given the days that the events happened and the periods of the conditions above.
-- From those days and its pauses, its periods are exactly what going one day at a time would give. It
-  begins only with a start, and stops only with an end or a stated lapse. It never lapses early or on
-  a paused day. A month's or a year's length in days is only tested.
-- More starts, renewals or paused days never cost that condition a day. Your rules can still make the
-  same event end something else.
-- The events that count are those of the notes that haven't been withdrawn, however late they were
-  recorded.
+- A vendor's timeline has exactly the days and the lapses that those definitions give, with each
+  condition following its own lines. It comes from all of that vendor's notes that haven't been
+  withdrawn, and from nobody else's.
+- A condition's periods never overlap. It begins only with a start, and stops only with an end or a
+  stated lapse. It never lapses early or on a paused day. A month or a year runs to the same day of
+  the later month, or to its last day if it's too short.
+- The same notes give the same days, however late and in whatever order they were recorded.
 - The notes that count as known on a date are exactly those recorded by then.
-- The days gained and lost are exactly the difference between two lists of periods.
-- Adding a note to the file's text keeps all of the old text, and a dry run writes no file.
+- `status` has an answer for every vendor. It's the timeline's answer, and "as known then" is what the
+  notes recorded by that day would say alone.
+- A note's effect compares the notes before it with those and the note itself. The gains are exactly
+  the days that are held only with it, and the losses those that are held only without it.
+- Noting an event never costs a day of a condition that the event can only help, as rule 5 in
+  [NOTES.md](NOTES.md) defines that. Other conditions can lose days, such as one that starts when a
+  paused trial lapses. The command accepts such rules, and `record --dry-run` shows the loss.
+- Rules that are accepted never define a condition twice, or name one that isn't above.
+- A new note has today's date, and the event, the day and the vendor that it was asked to record.
+- A file is only ever written to add a note. That keeps all of its old text, and a dry run writes none.
+
+Checked on every call:
+- Before `record` or `withdraw` saves, it reads the new text back, and refuses unless that has the old
+  notes unchanged and then the new one. It's proved that no save gets past this check. That a good
+  note always passes it is only tested, on generated layouts of the file.
 
 Only tested:
-- Reading the rules, and joining the steps above into a timeline. These are compared with a separate
-  day-by-day model, on generated rules and events.
-- Reading and writing the CSV, finding today's date and a vendor's notes, choosing the notes to
-  compare for an effect, the reasons given for a period, and the wording of each answer.
+- Reading both files, passing on the vendor, dates and note that the command line asks about, and
+  printing the answer. What `status`, `timeline`, `effect`, `record` and `withdraw` print is compared
+  with a separate day-by-day model, on generated rules and notes with lapses in days. The periods are
+  also compared with it for lapses in weeks, months and years.
+- Which spellings are the same vendor, finding today's date, that `status` lists each vendor once and
+  in order, the reasons given for a period, and the rest of each answer's wording.
+- That by the example's rules, an agreed absence or a sale can only help every condition.
 - That a note is saved whole or not at all after a crash or a power cut, and that none is lost when
   several people record at once.
 - That every command works on 300,000 notes.
