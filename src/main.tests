@@ -141,6 +141,16 @@ test "a vendor is unknown until a note about them is recorded" with scenarios {
   })
 }
 
+test "a sale saves the spot though its row has the name in another form" with scenarios {
+  (name, other_form) = each(("Ana", "Ana\u{200b}"), ("Işık", "IŞIK"), ("Ali", "ALİ"))
+  with_example(() => {
+    earlier = example_notes.utf8_lossy().replace("Ana", name)
+    write_file("notes.csv", "{earlier}13,2026-12-01,{other_form},sold,2026-12-01,,\n")
+    expect lines_of("status --on 2026-12-10")[2..].sorted()
+      == ["{name.lower_ascii()} yes no yes no yes", "bo yes no yes no no"].sorted()
+  })
+}
+
 test "a mistake is reported with its file and line" with scenarios {
   with_example(() => {
     expect run_command("check") == printed("No mistakes in 5 conditions and 12 notes.")
