@@ -38,8 +38,9 @@
 - Notes whose recorded date is after today are left out, with a warning, unless `--known-on` is given.
 - A mistake anywhere in either file stops every command, even one that asks about an earlier date. So
   an event that any note uses has to stay in the rules.
-- Vendors' names match whatever their case and spacing, but accents count. Names in the rules match
-  exactly. `--new-vendor` is refused for a name that's in use.
+- Vendors' names match whatever their case, the spaces around their words and any invisible
+  characters. Accents and punctuation count, but i and Turkish ı are one letter, as they share a
+  capital. Names in the rules match exactly. `--new-vendor` is refused for a name that's in use.
 - The same event may be noted twice, and then counts until both notes are withdrawn. A withdrawal
   can't be withdrawn.
 - A condition that's started on the day that it would end or lapse carries on as one period, so

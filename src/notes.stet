@@ -7,11 +7,23 @@ pub type Vendor { pub readonly name: Text, pub readonly key: Text }
 
 // Returns none for a name that's blank or can't be printed.
 pub fn Vendor.named(typed: Str) -> Vendor? {
-  words = typed.chars.map(char => if char.is_space() { " " } else { "{char}" }).join("")
-  name = words.words().list().join(" ")
-  if name.is_empty() or name.chars.any(char => char.is_unsafe_to_print()) { return none }
+  name = unicode.words(typed).join(" ")
+  key = name_key(name)
+  if key.is_empty() or name.chars.any(char => char.is_unsafe_to_print()) { return none }
 
-  Vendor { name, key: unicode.name_key(name) }
+  Vendor { name, key }
+}
+
+// Turkish pairs I with ı and İ with i, where other languages pair I with i. So for case not to
+// count, all four have to be one letter.
+fn name_key(name: Str) -> Text {
+  var visible = ""
+  for char in name.chars {
+    if not unicode.is_default_ignorable(char) { visible.push_char(char) }
+  }
+
+  folded = unicode.name_key(visible.words().list().join(" "))
+  unicode.nfc(folded.replace("ı", "i").replace("i\u{307}", "i"))
 }
 
 pub type Content = happened(event: Text, day: Day) | withdraws(number: Int)
