@@ -2,6 +2,9 @@
 # Runs each command on 300,000 notes: first from 1,000 vendors, and then all from one.
 set -eu
 
+# A command needs about a second. This stops one whose work grows much faster than the notes.
+ulimit -t 15
+
 cat > rules.txt <<'END'
 event given, sold, away
 condition absence
@@ -44,3 +47,9 @@ for vendors in 1000 1; do
   grep -qF 'LOSES 1001-01-24 to 1001-01-24 (1 day)' out
   "$PROGRAM" effect 300002 | diff - out
 done
+
+# An import went wrong, and every note of it was withdrawn.
+write_notes 1000
+head -n 150001 notes.csv > imported
+awk -F, 'NR > 1 { print 150000 + $1 ",2020-01-02," $3 ",,," $1 "," }' imported | cat imported - > notes.csv
+"$PROGRAM" check | grep -qF '300,000 notes'
