@@ -31,7 +31,10 @@ pub type Content = happened(event: Text, day: Day) | withdraws(number: Int)
 pub data Note { number: Int, recorded: Day, vendor: Vendor, content: Content, remark: Text = "" }
 
 // Notes are only ever added, so a wrong one is withdrawn by a later one.
-pub type Notebook { pub readonly notes: List<Note> = [] }
+pub type Notebook { pub readonly notes: List<Note> = [], withdrawn: Set<Int> = Set() }
+  claim every number: Int {
+    @withdrawn.has(number) == any note in @notes { note.content == :withdraws(number) }
+  }
   claim every at, note in @notes { note.number == at + 1 }
   claim every at in 1..@notes.size { @notes[at - 1].recorded <= @notes[at].recorded }
   // A withdrawal is among the same vendor's notes as the one that it withdraws, so it can't be
@@ -88,9 +91,9 @@ pub fn Notebook.add(edit self, note: Note) fails Refusal {
     target = @note(number)
     if target.content is :withdraws(_) { fail Refusal.is_a_withdrawal(number) }
     if target.vendor.key != note.vendor.key { fail Refusal.other_vendor(number) }
-    if @notes[number..].any(later => later.content == note.content) {
-      fail Refusal.already_withdrawn(number)
-    }
+    if @withdrawn.has(number) { fail Refusal.already_withdrawn(number) }
+
+    @withdrawn.add(number)
   }
 
   @notes.push(note)
