@@ -178,6 +178,14 @@ test "notes that were recorded after today aren't left out silently" with scenar
   })
 }
 
+test "effect doesn't show a loss from a note that was recorded after today" with scenarios {
+  with_example(() => {
+    write_file("notes.csv", concat([example_notes, "13,2027-03-02,Ana,barred,2027-03-01,,\n"]))
+    answer = run_command("effect 13")
+    expect answer.stdout == "" and answer.stderr.contains("recorded after today")
+  })
+}
+
 test "today is the date in the office's time zone" with scenarios {
   with_example(() => {
     expect run_command("TZ=HST10 timeline Ana").stdout.starts_with("Ana, as known on 2027-02-28\n")
