@@ -186,6 +186,30 @@ test "effect doesn't show a loss from a note that was recorded after today" with
   })
 }
 
+test "every answer is the same without the notes recorded after today, but for a warning"
+    with scenarios {
+  question = each(
+    "check",
+    "status",
+    "status Cy",
+    "timeline Ana",
+    "notes Ana",
+    "effect 12",
+    "effect 13",
+    "effect 14",
+  )
+  later = each(
+    "13,2027-03-02,Ana,barred,2027-03-01,,\n",
+    "13,2027-03-02,Ana,,,12,\n14,2037-01-01,Cy,induction,2026-11-01,,\n",
+  )
+  warning = "standing: the notes from 13 on were recorded after today, and are left out\n"
+  with_example(() => {
+    answer = run_command(question)
+    write_file("notes.csv", concat([example_notes, later]))
+    expect run_command(question) == CommandResult { ..answer, stderr: warning + answer.stderr }
+  })
+}
+
 test "today is the date in the office's time zone" with scenarios {
   with_example(() => {
     expect run_command("TZ=HST10 timeline Ana").stdout.starts_with("Ana, as known on 2027-02-28\n")
