@@ -87,6 +87,10 @@ fn open_office(notes_source: Source, rules: Rules, known_on: time.Date?) -> Offi
   book = notes_source.parse_notes(notes_source.read(), rules)
   if known_on is some(day) { return Office(rules, book.notes, day.day_number()) }
 
+  office_today(book, rules)
+}
+
+fn office_today(book: Notebook, rules: Rules) -> Office {
   office = Office(rules, book.notes, today())
   if book.notes.get(office.notes.size) is some(first_left_out) {
     warn("the notes from {first_left_out.number} on were recorded after today, and are left out")
@@ -197,6 +201,8 @@ fn run(options: Options) -> Text {
     }
     :effect(number) => {
       book = notes_source.parse_notes(notes_source.read(), rules)
+      if number > office_today(book, rules).notes.size { fail notes.Refusal.no_such_note(number) }
+
       reports.effect_of(impact.of_note(rules, book, number))
     }
     :record(vendor, event, given) => {
