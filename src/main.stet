@@ -112,6 +112,7 @@ fn record(
   is_dry_run: Bool,
 ) -> Text {
   claim if is_dry_run { io.update never called }
+  claim if succeeds and not is_dry_run { io.update returned _ }
   claim never uses files except [files.read, io.update]
   claim io.update.calls.size <= 1
 
@@ -127,7 +128,7 @@ fn record(
     claim if succeeds {
       (saved else []).utf8() is some(before)
         and result.utf8() is some(after)
-        and adds_one_note(after, before, rules)
+        and adds_one_note(after, before, rules, request, remark)
     }
 
     text = (saved else []).utf8() else fail io.error(notes_source.path, :not_utf8)
@@ -147,7 +148,7 @@ fn Source.with_request(
   request: Request,
   remark: Str,
 ) -> (Text, Text) {
-  claim if succeeds { adds_one_note(result.0, text, rules) }
+  claim if succeeds { adds_one_note(result.0, text, rules, request, remark) }
 
   var book = @parse_notes(text, rules)
   note = recording.record(edit book, rules, request, remark, today())
@@ -161,13 +162,14 @@ fn Source.with_request(
   (longer, reports.effect_of(impact.of_note(rules, book, note.number)))
 }
 
-// Whether `longer` keeps all of `text`, and reads as the same notes and one more.
-spec fn adds_one_note(longer: Str, text: Str, rules: Rules) -> Bool {
+// Whether `longer` keeps all of `text`, and reads as the same notes and the one that was asked for.
+spec fn adds_one_note(longer: Str, text: Str, rules: Rules, request: Request, remark: Str) -> Bool {
   longer.starts_with(text)
     and notes_file.parse(text, rules.events) returns before
     and notes_file.parse(longer, rules.events) returns after
     and after.notes.size == before.notes.size + 1
     and before.notes.is_prefix_of(after.notes)
+    and request.is_met_by(after.notes[before.notes.size], remark)
 }
 
 fn run(options: Options) -> Text {

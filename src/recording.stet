@@ -9,6 +9,16 @@ pub type Request = event(Report) | withdrawal(number: Int)
 // With no `day`, it happened today.
 pub data Report { vendor: Text, is_new_vendor: Bool, event: Text, day: Day? }
 
+// Whether the note tells of what staff gave, and is filed under the vendor that they named.
+pub spec fn Request.is_met_by(self, note: Note, remark: Str) -> Bool {
+  note.remark == remark and match self {
+    :event(report) => note.content == :happened(report.event, report.day else note.recorded)
+      and Vendor.named(report.vendor) is some(typed)
+      and typed.key == note.vendor.key
+    :withdrawal(wrong) => note.content == :withdraws(wrong)
+  }
+}
+
 pub fn record(
   edit book: Notebook,
   rules: Rules,
@@ -21,15 +31,7 @@ pub fn record(
     result.recorded == today and book.notes == (old book).notes + [result]
   }
 
-  // It tells of the day that staff gave, and is filed under the vendor that they named.
-  claim if succeeds {
-    match request {
-      :event(report) => result.content == :happened(report.event, report.day else today)
-        and Vendor.named(report.vendor) is some(typed)
-        and typed.key == result.vendor.key
-      :withdrawal(wrong) => result.content == :withdraws(wrong)
-    }
-  }
+  claim if succeeds { request.is_met_by(result, remark) }
 
   (vendor, content): (Vendor, Content) = match request {
     :event(report) => (vendor_of(report, book), content_of(report, rules, today))
