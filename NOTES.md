@@ -2,13 +2,25 @@
 
 ## Open questions about the spec
 - **What if a condition is both started and ended on one day?** Notes have no time of day, so the
-  start wins. A vendor who hands in a badge and gets a new one keeps their standing.
+  start wins. A vendor who hands in a badge and gets a new one keeps their standing. But so does one
+  who's barred on the day that they got their badge, and an absence that's over on its first day
+  runs for its whole term. Should the rules be able to say that an end wins?
 - **Which spot?** A vendor has a claim to a spot or doesn't, and the spot's name is only a remark. So
   if a late note restores a claim to a spot that has been given to someone else, staff have to notice.
 - **Are the rules part of what the office knew?** They aren't dated here. Today's rules are applied to
-  every day, so editing them can change the answers about the past.
+  every day, so editing them can change the answers about the past, even with `--known-on`.
 - **Can a wrong note be corrected?** The spec doesn't say. It can be withdrawn by a later note, which
-  leaves what was known before then as it was.
+  leaves what was known before then as it was. But a note that was recorded while the clock was ahead
+  stops all recording, even its own withdrawal, until that date or until the file is mended by hand.
+- **Should `check` point out names that look alike?** `record` refuses a name that it doesn't know, but
+  a row that's written by hand makes a new vendor. So a sale by O’Neill or Jose doesn't save the spot
+  of O'Neill or José. The other way round, Sıla and Sila are one vendor.
+- **Should a mistake in a later row stop a question about an earlier date?** It does, since the row's
+  own date might be what's wrong.
+- **Should `check` warn of rules under which good news costs days?** It doesn't. See rule 5.
+- **Must the command notice notes that were removed by other means?** It can't, as `notes.csv` is the
+  only record. Saving a spreadsheet that was opened before a note was recorded loses that note, and a
+  copy that was cut short may still read as valid.
 
 ## Rules that must always hold
 1. What I hold, I keep until an event or a stated lapse ends it.
@@ -44,10 +56,12 @@
 - The same event may be noted twice, and then counts until both notes are withdrawn. A withdrawal
   can't be withdrawn.
 - A condition that's started on the day that it would end or lapse carries on as one period, so
-  `when … ends` and `when … starts` don't apply on that day.
+  `when … ends` and `when … starts` don't apply on that day. One that's ended on the day that it would
+  lapse hasn't lapsed.
 - A month from January 31 is over when the last day of February begins. A renewal never shortens the
   time that's left.
 - The rules are refused if a condition has no start, is renewed or paused but has no lapse, or has an
   end that the same trigger's start would always undo.
-- `notes.csv` may have more columns, in any order. A cell that a spreadsheet would alter or run is
-  written with a leading `'`, which is dropped when it's read.
+- `notes.csv` may have more columns, in any order. Text that a spreadsheet would run, or take for a
+  number such as 007, is written with a leading `'`, which is dropped when it's read. Dates aren't, and
+  are refused if a spreadsheet saves them in another form.

@@ -50,7 +50,9 @@ The exit code is 1 for a mistake in a file or a refusal, and 2 for a bad command
 can't be read or saved. It's 3 if the command did its work, but couldn't print the answer.
 
 To bring in older records, write them in `notes.csv` as [the example](example/notes.csv) does,
-numbered from 1 in the order that they were recorded.
+numbered from 1 in the order that they were recorded. Then look through `standing status` for anyone
+who's listed twice, since another spelling makes another vendor. Don't edit the file while others are
+recording, or saving it will lose their notes.
 
 ## The rules
 
@@ -102,7 +104,8 @@ Proved, for all rules and notes:
   [NOTES.md](NOTES.md) defines that. Other conditions can lose days, such as one that starts when a
   paused trial lapses. The command accepts such rules, and `record --dry-run` shows the loss.
 - Rules that are accepted never define a condition twice, or name one that isn't above.
-- A new note has today's date, and the event, the day and the vendor that it was asked to record.
+- If `record` or `withdraw` succeeds, and isn't a dry run, it has saved one new note. That has the
+  vendor, the event and its day (or the note to withdraw) and the remark that were asked for.
 - A file is only ever written to add a note. That keeps all of its old text, and a dry run writes none.
 
 Checked on every call:
@@ -115,9 +118,9 @@ Only tested:
   printing the answer. What `status`, `timeline`, `effect`, `record` and `withdraw` print is compared
   with a separate day-by-day model, on generated rules and notes with lapses in days. The periods are
   also compared with it for lapses in weeks, months and years.
-- Which spellings are the same vendor, finding today's date, that `status` lists each vendor once and
-  in order, the reasons given for a period, and the rest of each answer's wording.
+- Which spellings are the same vendor, that a note gets today's date, that `status` lists each vendor
+  once and in order, the reasons given for a period, and the rest of each answer's wording.
 - That by the example's rules, an agreed absence or a sale can only help every condition.
 - That a note is saved whole or not at all after a crash or a power cut, and that none is lost when
   several people record at once.
-- That every command works on 300,000 notes.
+- That every command works on 300,000 notes within seconds, even if half of them are withdrawals.
