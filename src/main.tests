@@ -236,6 +236,15 @@ test "by the example's rules, a sale during an agreed absence costs no day" with
   })
 }
 
+test "a vendor who's barred on the day that they get a badge has none" with scenarios {
+  with_example(() => {
+    expect run_command("record Cy badge_issued --on 2026-12-10 --new-vendor").exit_code == 0
+    expect run_command("record Cy barred --on 2026-12-10").stdout
+      .contains("\nbadge\n  LOSES 2026-12-10 to 2027-12-09 (365 days)\n")
+    expect lines_of("status Cy")[2..] == ["cy no no no no no"]
+  })
+}
+
 test "a withdrawal undoes a note from the day that it's recorded" with scenarios {
   with_example(() => {
     expect run_command("withdraw 12 --remark 'never agreed'").stdout
