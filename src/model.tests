@@ -20,7 +20,14 @@ pub table Scale | day_count: Int {
 
 pub type Kind = a | b | c
 pub type Slot = Int where 0 <= it < 4
-pub type Verb = starts | ends | renews
+
+pub table Verb | words: Str {
+  starts       | "starts"
+  ends         | "ends"
+  always_ends  | "always ends"
+  renews       | "renews"
+}
+
 pub type Change = starts | ends | lapses
 
 // A Slot chooses among the conditions above, so the first condition ignores those that it's given.
@@ -94,10 +101,10 @@ pub fn made_valid(plans: [Plan]) -> List<Plan> {
         line.when = :change(slot % at, change)
       }
 
-      opposite: Verb = if line.verb is :starts { :ends } else { :starts }
+      opposite: List<Verb> = if line.verb is :starts { [:ends, :always_ends] } else { [:starts] }
       if line.verb is :renews {
         if plan.lapse is not none { lines.push(line) }
-      } else if not lines.any(other => other.verb == opposite and other.when == line.when) {
+      } else if not lines.any(other => opposite.has(other.verb) and other.when == line.when) {
         lines.push(line)
       }
     }
@@ -121,8 +128,8 @@ pub fn rules_text(plans: [Plan], scale: Scale) -> Text {
     for slot in plan.pauses { text += "pauses while c{slot % at}\n" }
     for line in plan.lines {
       text += match line.when {
-        :event(kind) => "{line.verb.name} on {kind.name}"
-        :change(slot, change) => "{line.verb.name} when c{slot} {change.name}"
+        :event(kind) => "{line.verb.words} on {kind.name}"
+        :change(slot, change) => "{line.verb.words} when c{slot} {change.name}"
       }
 
       text += match line.proviso {
@@ -169,7 +176,9 @@ fn states_of(
     }
 
     states.push(
-      if verbs.has(:starts) {
+      if verbs.has(:always_ends) {
+        if was_held { :just_ended } else { :not_held }
+      } else if verbs.has(:starts) {
         :held
       } else if not was_held {
         :not_held

@@ -55,3 +55,28 @@ test "so does every renewal after a pause" {
 }
 
 expect "{calendar.date(model.origin)}" == "2023-12-01"
+
+const example_rules: [u8] = embed "../example/rules.txt"
+
+// The days are a week apart, so that events often share one with each other or with a lapse.
+type Week = Int where 0 <= it < 6
+data Drawn { event: u8, week: Week }
+
+test "by the example's rules, whatever else is noted, a vendor has no standing on the day of a bar" (
+  others: List<Drawn>,
+  bar_week: Week,
+  place: u8,
+) {
+  read_rules = rules_parser.parse(example_rules.utf8_lossy())
+  names = read_rules.events.keys()
+  var noted_days = others.map(other => (copy names[other.event % names.size], 7 * other.week))
+  noted_days.insert(place % (others.size + 1), ("barred", 7 * bar_week))
+  events = List.filled_by(noted_days.size, at => {
+    Event { name: noted_days[at].0, day: noted_days[at].1, note_number: at + 1 }
+  })
+
+  timeline = derive(read_rules, events)
+  for name in ["badge", "trial", "established", "spot"] {
+    expect not periods_of(timeline, name).has(7 * bar_week)
+  }
+}
