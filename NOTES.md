@@ -1,10 +1,6 @@
 # Notes
 
 ## Open questions about the spec
-- **What if a condition is both started and ended on one day?** Notes have no time of day, so the
-  start wins. A vendor who hands in a badge and gets a new one keeps their standing. But so does one
-  who's barred on the day that they got their badge, and an absence that's over on its first day
-  runs for its whole term. Should the rules be able to say that an end wins?
 - **Which spot?** A vendor has a claim to a spot or doesn't, and the spot's name is only a remark. So
   if a late note restores a claim to a spot that has been given to someone else, staff have to notice.
 - **Are the rules part of what the office knew?** They aren't dated here. Today's rules are applied to
@@ -36,10 +32,13 @@
    - Any other touched condition that it names is one that the event can only help, and comes after
      `pauses while`, after `while` in a `starts` or `renews` line, or after `unless` in an `ends` line.
 
-   Other conditions can lose days. If an absence pauses my trial, then a condition that
-   `starts when trial lapses` starts later, and staff are shown those days as lost.
+   Here `always ends` is an `ends` line like any other. Other conditions can lose days. If an absence
+   pauses my trial, then a condition that `starts when trial lapses` starts later, and staff are shown
+   those days as lost.
 6. When a note changes my standing, staff are shown exactly the days that I gain and lose.
 7. A note that was recorded is never lost or altered.
+8. On a day when an `always ends` line applies to me, I don't hold that condition, whatever else is
+   noted and in whatever order.
 
 ## Other rules that a user would notice
 - Today is the date in the machine's time zone. What was known on a date includes all of that day.
@@ -58,10 +57,13 @@
 - A condition that's started on the day that it would end or lapse carries on as one period, so
   `when … ends` and `when … starts` don't apply on that day. One that's ended on the day that it would
   lapse hasn't lapsed.
+- `always ends` beats such a start. If the condition held the day before, "ended by" names that line's
+  cause, even if a plain end falls on that day too. If it didn't, there's no period, so it neither
+  starts nor ends for other conditions' `when` lines. `always` before any other line is a mistake.
 - A month from January 31 is over when the last day of February begins. A renewal never shortens the
   time that's left.
 - The rules are refused if a condition has no start, is renewed or paused but has no lapse, or has an
-  end that the same trigger's start would always undo.
+  end that the same trigger's start would always undo, or a start that its `always ends` would.
 - `notes.csv` may have more columns, in any order. Text that a spreadsheet would run, or take for a
   number such as 007, is written with a leading `'`, which is dropped when it's read. Dates aren't, and
   are refused if a spreadsheet saves them in another form.

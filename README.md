@@ -73,13 +73,17 @@ conditions that are above it, and `#` begins a comment.
 |-|-|
 | `starts on EVENT, …` | It holds from that day. If it already holds, this renews it |
 | `ends on EVENT, …` | It no longer holds on that day, unless it's also started on that day |
+| `always ends on EVENT, …` | It doesn't hold on that day, even if it's also started or renewed on that day. A later start works as usual |
 | `lapses after 14 days` | It holds for 14 days, counting the day that it was last started or renewed. You can also write `weeks`, `months` or `years` |
 | `renews on EVENT, …` | The count begins again. The day on which it would lapse is still in time, but after that it needs a new start |
 | `pauses while CONDITION, …` | Days on which any of these hold aren't counted, and it doesn't lapse on one |
 
 In place of `on EVENT`, you can write `when CONDITION starts`, `ends` or `lapses`, where a lapse also
-counts as an end. A `starts`, `ends` or `renews` line can finish with `while CONDITION` or
-`unless CONDITION`, and then it only applies on days when that holds, or doesn't.
+counts as an end. A `starts`, `ends`, `always ends` or `renews` line can finish with `while CONDITION`
+or `unless CONDITION`, and then it only applies on days when that holds, or doesn't.
+
+Notes have no time of day. So in the example, a badge `ends on badge_returned`, which lets a vendor
+swap theirs and keep their standing, but it `always ends on barred`.
 
 ## What's proved, and what's tested
 
@@ -94,6 +98,7 @@ Proved, for all rules and notes:
 - A condition's periods never overlap. It begins only with a start, and stops only with an end or a
   stated lapse. It never lapses early or on a paused day. A month or a year runs to the same day of
   the later month, or to its last day if it's too short.
+- On a day when an `always ends` line applies, the condition doesn't hold, whatever else is noted.
 - The same notes give the same days, however late and in whatever order they were recorded.
 - The notes that count as known on a date are exactly those recorded by then.
 - `status` has an answer for every vendor. It's the timeline's answer, and "as known then" is what the
@@ -120,7 +125,8 @@ Only tested:
   also compared with it for lapses in weeks, months and years.
 - Which spellings are the same vendor, that a note gets today's date, that `status` lists each vendor
   once and in order, the reasons given for a period, and the rest of each answer's wording.
-- That by the example's rules, an agreed absence or a sale can only help every condition.
+- That by the example's rules, an agreed absence or a sale can only help every condition, and a
+  vendor has no badge, trial, established standing or spot on the day of a bar.
 - That a note is saved whole or not at all after a crash or a power cut, and that none is lost when
   several people record at once.
 - That every command works on 300,000 notes within seconds, even if half of them are withdrawals.

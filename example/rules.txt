@@ -4,17 +4,18 @@ event absence_agreed, came_back
 
 condition badge
   starts on badge_issued
-  ends on badge_returned, barred
+  ends on badge_returned
+  always ends on barred
   lapses after 1 year
 
 condition trial
   starts on induction
-  ends on barred
+  always ends on barred
   lapses after 4 weeks
 
 condition established
   starts when trial lapses while badge
-  ends on barred
+  always ends on barred
 
 condition agreed_absence
   starts on absence_agreed

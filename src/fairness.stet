@@ -1,9 +1,9 @@
 // Harms that can't come to a vendor, whatever the rules and the notes say. These are about
 // `meaning.holds`, which every timeline is proved to follow.
 import ./calendar { Day }
-import ./meaning { calls_for, days_left, holds, is_paused }
+import ./meaning { calls_for, calls_for_an_end, days_left, holds, is_paused }
 import ./notes { Event }
-import ./rules { Condition, Rules }
+import ./rules { Clause, Condition, Rules }
 import ./signals { term }
 
 pub proof fn nothing_is_lost_without_a_reason(rules: Rules, events: [Event], at: Int, day: Day) {
@@ -15,7 +15,7 @@ pub proof fn nothing_is_lost_without_a_reason(rules: Rules, events: [Event], at:
   require holds(rules.conditions, events, condition.name, day - 1)
   require not holds(rules.conditions, events, condition.name, day)
 
-  claim calls_for(:ends, condition, above, events, day)
+  claim calls_for_an_end(condition, above, events, day)
     or (condition.lapse is not none and not is_paused(condition, above, events, day))
 
   meaning.name_means_its_lines(rules, events, at, day)
@@ -45,9 +45,10 @@ pub proof fn nothing_lapses_early(rules: Rules, events: [Event], at: Int, since:
   require calls_for(:starts, condition, above, events, since)
     or (calls_for(:renews, condition, above, events, since)
       and holds(rules.conditions, events, condition.name, since))
+  require not calls_for(:always_ends, condition, above, events, since)
   require since <= day < since + term(condition.lapse, since)
   require every between in since + 1..day + 1 {
-    not calls_for(:ends, condition, above, events, between)
+    not calls_for_an_end(condition, above, events, between)
   }
 
   claim holds(rules.conditions, events, condition.name, day)
@@ -71,6 +72,27 @@ pub proof fn nothing_holds_without_a_start(rules: Rules, events: [Event], at: In
   claim calls_for(:starts, condition, rules.conditions[..at], events, day)
 }
 
+// Nothing else that's noted, and no other line, can get round an `always ends` line.
+pub proof fn nothing_holds_on_an_always_end(
+  rules: Rules,
+  events: [Event],
+  at: Int,
+  clause: Clause,
+  day: Day,
+) {
+  require 0 <= at < rules.conditions.size
+
+  spec condition = rules.conditions[at]
+
+  require condition.clauses.has(clause), clause.effect is :always_ends
+  require meaning.applies(clause, rules.conditions[..at], events, day)
+
+  claim not holds(rules.conditions, events, condition.name, day)
+  claim not meaning.lapses(rules.conditions, events, condition.name, day)
+
+  meaning.conditions_below_change_nothing(rules, events, at, rules.conditions.size, day)
+}
+
 // Whether, up to `last`, `after` gives the condition all the starts, renewals and pauses that
 // `before` does, and no more ends.
 pub spec fn is_as_kind(
@@ -88,6 +110,8 @@ pub spec fn is_as_kind(
       and (is_paused(condition, above, after, day) or not is_paused(condition, above, before, day))
       and (calls_for(:ends, condition, above, before, day)
         or not calls_for(:ends, condition, above, after, day))
+      and (calls_for(:always_ends, condition, above, before, day)
+        or not calls_for(:always_ends, condition, above, after, day))
   }
 }
 

@@ -28,7 +28,10 @@ fn Reach.leaves_alone(self, condition: Condition) -> Bool {
 
 fn Reach.only_helps(self, condition: Condition) -> Bool {
   condition.paused_by.all(name => @safe.has(name)) and condition.clauses.all(clause => {
-    if clause.effect is :ends { @never_adds(clause) } else { @never_stops(clause) }
+    match clause.effect {
+      :ends | :always_ends => @never_adds(clause)
+      :starts | :renews => @never_stops(clause)
+    }
   })
 }
 
@@ -160,8 +163,8 @@ proof fn reach_is_kept(reach: Reach, conditions: [Condition], before: [Event], a
     prove every day: Int {
       if reach.untouched.has(last.name) {
         days_left(last, above, before, day) == days_left(last, above, after, day)
-          and meaning.calls_for(:ends, last, above, before, day)
-            == meaning.calls_for(:ends, last, above, after, day)
+          and meaning.calls_for_an_end(last, above, before, day)
+            == meaning.calls_for_an_end(last, above, after, day)
       }
     } by {
       lines_keep_to_reach(reach, last, above, before, after)

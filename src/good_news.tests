@@ -75,6 +75,9 @@ test cost_of_absence {
   "starts on induction;ends on reviewed while away"             => "not covered, loses 2026-10-12 to 9999-12-31"
   "starts on reviewed unless away"                              => "not covered, loses 2026-10-12 to 9999-12-31"
   "starts on induction;lapses after 2 weeks;renews on reviewed unless away" => "not covered, loses 2026-10-15 to 2026-10-25"
+  "starts on induction;always ends on absence_agreed"           => "not covered, loses 2026-10-10 to 9999-12-31"
+  "starts on induction;always ends on reviewed while away"      => "not covered, loses 2026-10-12 to 9999-12-31"
+  "starts on induction;always ends on reviewed unless away"     => "covered"
   "starts on induction;ends on reviewed unless away"            => "covered"
   "starts on reviewed while away"                               => "covered"
   "starts on induction;lapses after 1 month;renews on absence_agreed" => "covered"

@@ -27,7 +27,7 @@ pub spec fn lapses(conditions: [Condition], events: [Event], name: Str, day: Int
   day < calendar.end
     and days_left(last, above, events, day - 1) is not none
     and days_left(last, above, events, day) is none
-    and not calls_for(:ends, last, above, events, day)
+    and not calls_for_an_end(last, above, events, day)
 }
 
 // This is none if the condition doesn't hold on `day`, and otherwise the number of later days that
@@ -37,6 +37,7 @@ pub spec fn days_left(condition: Condition, above: [Condition], events: [Event],
   decreases (above.size, 3, max(day - calendar.first_day + 1, 0))
 
   if day < calendar.first_day or day >= calendar.end { return none }
+  if calls_for(:always_ends, condition, above, events, day) { return none }
   yesterday = days_left(condition, above, events, day - 1)
   left = if calls_for(:starts, condition, above, events, day) {
     max(yesterday else 0, term(condition.lapse, day))
@@ -55,6 +56,19 @@ pub spec fn is_paused(condition: Condition, above: [Condition], events: [Event],
   decreases (above.size, 1, 0)
 
   any name in condition.paused_by { holds(above, events, name, day) }
+}
+
+// Whether an `ends` line applies, with or without `always`.
+pub spec fn calls_for_an_end(
+  condition: Condition,
+  above: [Condition],
+  events: [Event],
+  day: Int,
+) -> Bool {
+  decreases (above.size, 3, 0)
+
+  calls_for(:ends, condition, above, events, day)
+    or calls_for(:always_ends, condition, above, events, day)
 }
 
 pub spec fn calls_for(

@@ -24,7 +24,9 @@ pub data Condition {
 // One trigger of a line such as `ends on no_show unless agreed_absence`.
 pub data Clause { effect: Effect, trigger: Trigger, guard: Guard? }
 
-pub type Effect = starts | ends | renews
+// On one day, `always_ends` beats `starts`, which beats `ends`, which beats `renews`.
+pub type Effect = starts | ends | always_ends | renews
+
 pub type Trigger = event(Text) | turn(condition: Text, turn: Turn)
 
 // `while` needs the condition to hold on the trigger's day, and `unless` needs it not to.

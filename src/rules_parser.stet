@@ -66,13 +66,24 @@ fn Parser.read_clause(self, edit words: Scanner, edit condition: Condition) {
       if not words.eat_token(",") { break }
     }
   } else {
-    effect = Effect.from_name(peek_word(words))
-      else fail @expected("starts, ends, lapses, renews or pauses", edit words)
-    _ = eat_word(edit words)
+    effect = @read_effect(edit words)
     triggers = @read_triggers(edit words)
     guard = @read_guard(edit words)
     for trigger in triggers { condition.clauses.push(Clause { effect, trigger, guard }) }
   }
+}
+
+fn Parser.read_effect(self, edit words: Scanner) -> Effect {
+  if eat_keyword(edit words, "starts") { return :starts }
+  if eat_keyword(edit words, "ends") { return :ends }
+  if eat_keyword(edit words, "renews") { return :renews }
+  if not eat_keyword(edit words, "always") {
+    fail @expected("starts, ends, lapses, renews or pauses", edit words)
+  }
+
+  if not eat_keyword(edit words, "ends") { fail @expected("ends after always", edit words) }
+
+  :always_ends
 }
 
 fn Parser.read_triggers(self, edit words: Scanner) -> List<Trigger> {
@@ -174,16 +185,26 @@ fn flaw(condition: Condition) -> Str? {
     if not condition.paused_by.is_empty() { return "has no lapse to pause" }
   }
 
-  starts = condition.clauses.filter(clause => clause.effect is :starts)
-  for end in condition.clauses.filter(clause => clause.effect is :ends) {
-    if starts.any(
-      start => start.trigger == end.trigger and (start.guard is none or start.guard == end.guard)
-    ) {
-      return "is started and ended by the same thing"
-    }
+  if condition.clauses.any(clause => is_always_undone(clause, condition)) {
+    return "is started and ended by the same thing"
   }
 
   none
+}
+
+// A start undoes a plain end on the same day, and `always ends` undoes a start.
+fn is_always_undone(clause: Clause, condition: Condition) -> Bool {
+  stronger: Effect = match clause.effect {
+    :ends => :starts
+    :starts => :always_ends
+    :always_ends | :renews => return false
+  }
+
+  condition.clauses.any(other => {
+    other.effect == stronger
+      and other.trigger == clause.trigger
+      and (other.guard is none or other.guard == clause.guard)
+  })
 }
 
 fn Parser.mistake(self, message: Str) -> Mistake { Mistake { line: @line, message } }

@@ -10,6 +10,7 @@ const sample = """
   condition spot  # a claim
     starts on given, sold unless away
     ends when away lapses while away
+    always ends on gone
     lapses after 14 days
     renews when away starts, away ends
     pauses while away
@@ -28,6 +29,7 @@ test "every kind of line is read" {
       Clause { effect: :starts, trigger: :event("given"), guard: unless_away },
       Clause { effect: :starts, trigger: :event("sold"), guard: unless_away },
       Clause { effect: :ends, trigger: :turn("away", :lapses), guard: while_away },
+      Clause { effect: :always_ends, trigger: :event("gone"), guard: none },
       Clause { effect: :renews, trigger: :turn("away", :starts), guard: none },
       Clause { effect: :renews, trigger: :turn("away", :ends), guard: none },
     ],
@@ -72,6 +74,26 @@ test mistake_in {
   "condition d;starts on a;pauses c"          => "6: expected while, but found \"c\""
   "condition d;starts on a;pauses while c"    => "4: d has no lapse to pause"
   "condition d;starts on a while c;ends on a" => "none"
+  "always"                                    => "4: expected ends after always, but the line ends"
+  "always_ends on b"                          => "4: expected starts, ends, lapses, renews or pauses, but found \"always_ends on b\""
+  "always ends on a"                          => "2: c is started and ended by the same thing"
+  "ends on b;always ends on b"                => "none"
+  "condition d;starts on a while c;always ends on a" => "4: d is started and ended by the same thing"
+  "condition d;starts on a;always ends on a while c" => "none"
+  "event always;condition d;starts on always" => "none"
+}
+
+test "`always` only goes before `ends`" {
+  line = each(
+    "starts on b",
+    "renews on b",
+    "lapses after 1 day",
+    "pauses while c",
+    "event d",
+    "condition d",
+    "always ends on b",
+  )
+  expect mistake_in("always {line}") == "4: expected ends after always, but found \"{line}\""
 }
 
 expect parse("") fails Mistake { line: 1, message: "there are no conditions" }

@@ -5,6 +5,7 @@ import ./periods { Cause, Ending, Period, Periods }
 pub data Signals {
   starts: Map<Day, Cause> = Map(),
   ends: Map<Day, Cause> = Map(),
+  always_ends: Map<Day, Cause> = Map(),
   renewals: Map<Day, Cause> = Map(),
   pauses: List<Periods> = [],
   lapse: Length? = none,
@@ -29,6 +30,7 @@ pub spec fn Signals.days_left(self, day: Int) -> Int? {
   decreases max(day - calendar.first_day + 1, 0)
 
   if day < calendar.first_day or day >= calendar.end { return none }
+  if @always_ends.has(day) { return none }
   yesterday = @days_left(day - 1)
   left = if @starts.has(day) {
     max(yesterday else 0, term(@lapse, day))
@@ -45,12 +47,16 @@ pub spec fn Signals.days_left(self, day: Int) -> Int? {
 
 pub spec fn Signals.holds(self, day: Int) -> Bool { @days_left(day) is not none }
 
-// Other conditions can start or end `when` this one `lapses`, so the kind of ending matters.
+// Other conditions can start or end `when` this one `lapses`, so the kind of ending matters. If
+// both kinds of end fall on one day, the cause is that of `always ends`.
 pub spec fn Signals.explains_ending(self, period: Period) -> Bool {
   match period.ending {
     :open => period.until == calendar.end
-    :ended(_) => period.until < calendar.end and @ends.has(period.until)
-    :lapsed(_) => period.until < calendar.end and not @ends.has(period.until)
+    :ended(cause) => period.until < calendar.end
+      and (@always_ends.get(period.until) else @ends.get(period.until)) == cause
+    :lapsed(_) => period.until < calendar.end
+      and not @ends.has(period.until)
+      and not @always_ends.has(period.until)
   }
 }
 
@@ -93,6 +99,11 @@ fn Signals.advance(self, day: Day, next: DayOrEnd, edit done: Periods, edit runn
   claim is_derived_until(self, next, done, running)
 
   proof only_time_passes(self, day, next - 1)
+  if @always_ends.get(day) is some(cause) {
+    if running.take() is some(current) { done.add(current.stop(day, :ended(cause))) }
+    return
+  }
+
   if running is none and @starts.get(day) is some(cause) {
     running = Running { from: day, started_by: cause, counted_from: day, left: 0 }
   }
@@ -137,6 +148,7 @@ spec fn Signals.is_marked(self, day: Int) -> Bool {
   calendar.first_day <= day < calendar.end
     and (@starts.has(day)
       or @ends.has(day)
+      or @always_ends.has(day)
       or @renewals.has(day)
       or @is_paused(day) != @is_paused(day - 1))
 }
@@ -153,10 +165,12 @@ spec fn Signals.are_marks(self, days: [Day]) -> Bool {
 fn Signals.marked_days(self) -> List<Day> {
   claim @are_marks(result)
 
-  var days = @starts.keys() + @ends.keys() + @renewals.keys()
+  var days = @starts.keys() + @ends.keys() + @always_ends.keys() + @renewals.keys()
   for at, pause in @pauses {
     invariant every day: Day {
-      if @starts.has(day) or @ends.has(day) or @renewals.has(day) { days.has(day) }
+      if @starts.has(day) or @ends.has(day) or @always_ends.has(day) or @renewals.has(day) {
+        days.has(day)
+      }
     }
 
     invariant every day: Day {

@@ -80,6 +80,7 @@ pub fn derive(rules: Rules, events: [Event]) -> Timeline {
     signals = Signals {
       starts: days_of(:starts, condition, events, timeline),
       ends: days_of(:ends, condition, events, timeline),
+      always_ends: days_of(:always_ends, condition, events, timeline),
       renewals: days_of(:renews, condition, events, timeline),
       pauses: condition.paused_by.map(name => periods_of(timeline, name)),
       lapse: condition.lapse,

@@ -11,6 +11,8 @@ spec fn are_called_for(
   signals.lapse == condition.lapse and every day: Day {
     signals.starts.has(day) == meaning.calls_for(:starts, condition, above, events, day)
       and signals.ends.has(day) == meaning.calls_for(:ends, condition, above, events, day)
+      and signals.always_ends.has(day)
+        == meaning.calls_for(:always_ends, condition, above, events, day)
       and signals.renewals.has(day) == meaning.calls_for(:renews, condition, above, events, day)
       and signals.is_paused(day) == meaning.is_paused(condition, above, events, day)
   }
@@ -50,7 +52,7 @@ proof fn periods_have_their_meaning(
     derived.lapses_on(day)
       == (derived.covers(day - 1)
         and not derived.covers(day)
-        and not meaning.calls_for(:ends, condition, above, events, day))
+        and not meaning.calls_for_an_end(condition, above, events, day))
   }
 }
 
