@@ -368,6 +368,27 @@ test "`always ends` only applies when its guard lets it" with scenarios {
   })
 }
 
+test "check points out vendors whose names look alike, and they stay separate" with scenarios {
+  rows = """
+    1,2026-12-10,O'Neill,sold,2026-12-10,,
+    2,2026-12-10,Jose,sold,2026-12-10,,
+    3,2026-12-10,O’Neill,sold,2026-12-10,,
+    4,2026-12-10,José,sold,2026-12-10,,
+    5,2026-12-10,JOSE,sold,2026-12-10,,
+    6,2026-12-10,o neill,sold,2026-12-10,,
+    7,2026-12-10,Ana,sold,2026-12-10,,
+    8,2026-12-10,Anna,sold,2026-12-10,,
+    """
+  with_files(bar_rules, rows, () => {
+    expect run_command("check") == printed("""
+      No mistakes in 3 conditions and 8 notes.
+      These may be one vendor: O'Neill (note 1), O’Neill (note 3), o neill (note 6)
+      These may be one vendor: Jose (note 2), José (note 4)
+      """)
+    expect lines_of("status")[2..].size == 7
+  })
+}
+
 test "a withdrawal undoes a note from the day that it's recorded" with scenarios {
   with_example(() => {
     expect run_command("withdraw 12 --remark 'never agreed'").stdout
