@@ -3,6 +3,7 @@ import server/scenarios {
   CommandResult, check_all_or_nothing, check_concurrent, move_clock, read_file, read_file_bytes,
   remove_file, run_command, start_command, write_file,
 }
+import unicode
 import ./model { DayChoice, Entry, Plan, State, Steps, Who }
 
 const example_rules: [u8] = embed "../example/rules.txt"
@@ -387,6 +388,49 @@ test "check points out vendors whose names look alike, and they stay separate" w
       """)
     expect lines_of("status")[2..].size == 7
   })
+}
+
+// A letter, alone and with accents, some of which Unicode can't split off.
+table Letter | forms: List<Text> {
+  o          | ["o", "ó", "ø", "o\u{323}\u{300}"]
+  l          | ["l", "ł", "ľ", "ḷ"]
+  alpha      | ["α", "ά", "ἀ", "ἄ"]
+}
+
+const gaps: List<Text> = ["", " ", "'", "’", "ʼ", "ʻ", "`", "´", "-", "–", ". ", "_", "·"]
+
+type Accent = Int where 0 <= it < 4
+type Gap = Int where 0 <= it < 13
+
+// Each of these is another vendor, and those with the same letters look alike.
+data Name { letters: [Letter; 2], accent: Accent, gap: Gap }
+
+// A note is about one of six names, and may have it in capitals.
+type NameChoice = Int where 0 <= it < 6
+data Mention { name: NameChoice, is_upper: Bool }
+
+test "check groups just the vendors who have the same letters, in order of their first notes" (
+  names: [Name; 6],
+  mentions: [Mention; 10],
+) with scenarios {
+  var rows = "", firsts = List<(Name, Text)>()
+  for at, mention in mentions {
+    name = names[mention.name]
+    small = name.letters[0].forms[name.accent] + gaps[name.gap] + name.letters[1].forms[0]
+    spelled = if mention.is_upper { unicode.upper(small) } else { small }
+    rows += "{at + 1},2026-12-10,{spelled},sold,2026-12-10,,\n"
+    if not firsts.any(first => first.0 == name) { firsts.push((name, "{spelled} (note {at + 1})")) }
+  }
+
+  var expected = "No mistakes in 3 conditions and 10 notes."
+  for (name, _) in firsts {
+    alike = firsts.filter(other => other.0.letters == name.letters)
+    if alike.size > 1 and alike[0].0 == name {
+      expected += "\nThese may be one vendor: {alike.map(each => each.1).join(", ")}"
+    }
+  }
+
+  with_files(bar_rules, rows, () => { expect run_command("check") == printed(expected) })
 }
 
 test "a withdrawal undoes a note from the day that it's recorded" with scenarios {
