@@ -8,9 +8,6 @@
 - **Can a wrong note be corrected?** The spec doesn't say. It can be withdrawn by a later note, which
   leaves what was known before then as it was. But a note that was recorded while the clock was ahead
   stops all recording, even its own withdrawal, until that date or until the file is mended by hand.
-- **Should `check` point out names that look alike?** `record` refuses a name that it doesn't know, but
-  a row that's written by hand makes a new vendor. So a sale by O’Neill or Jose doesn't save the spot
-  of O'Neill or José. The other way round, Sıla and Sila are one vendor.
 - **Should a mistake in a later row stop a question about an earlier date?** It does, since the row's
   own date might be what's wrong.
 - **Should `check` warn of rules under which good news costs days?** It doesn't. See rule 5.
@@ -52,6 +49,10 @@
 - Vendors' names match whatever their case, the spaces around their words and any invisible
   characters. Accents and punctuation count, but i and Turkish ı are one letter, as they share a
   capital. Names in the rules match exactly. `--new-vendor` is refused for a name that's in use.
+- `check` gives each look-alike vendor as their first note spells them, even if it's withdrawn, with
+  that note's number. Names and lines go in order of those numbers, and it still exits with 0. It takes
+  ø for o, ł for l and æ for ae, and a lone accent for an apostrophe. Digits, other symbols and vowel
+  signs such as Hindi's count.
 - The same event may be noted twice, and then counts until both notes are withdrawn. A withdrawal
   can't be withdrawn.
 - A condition that's started on the day that it would end or lapse carries on as one period, so

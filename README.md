@@ -42,7 +42,7 @@ Ana seemed to have lost her spot in November, until word came that her absence h
 | `standing record Bo absence_agreed --on 2026-11-20 --remark "told Jo"` | Adds a note, recorded today, and shows its effect |
 | `standing record Cy induction --new-vendor` | Adds the first note about a vendor |
 | `standing withdraw 13` | Adds a note that note 13 was wrong, and shows its effect |
-| `standing check` | Looks for mistakes in both files |
+| `standing check` | Looks for mistakes in both files, and points out vendors whose names look alike |
 
 `status`, `timeline` and `notes` take `--known-on DATE`, which ignores everything that was recorded
 after that date. `record` and `withdraw` take `--dry-run`. `--rules` and `--notes` name other files.
@@ -50,9 +50,14 @@ The exit code is 1 for a mistake in a file or a refusal, and 2 for a bad command
 can't be read or saved. It's 3 if the command did its work, but couldn't print the answer.
 
 To bring in older records, write them in `notes.csv` as [the example](example/notes.csv) does,
-numbered from 1 in the order that they were recorded. Then look through `standing status` for anyone
-who's listed twice, since another spelling makes another vendor. Don't edit the file while others are
-recording, or saving it will lose their notes.
+numbered from 1 in the order that they were recorded. Don't edit the file while others are recording,
+or saving it will lose their notes. Another spelling makes another vendor, so then run
+`standing check`. It lists the names that match once accents, punctuation and spaces are left out:
+
+    These may be one vendor: Jose (note 2), José (note 4)
+
+They stay separate vendors until you spell their rows alike. Other misspellings, such as Ana and Anna,
+aren't found, so also look through `standing status` for anyone who's listed twice.
 
 ## The rules
 
@@ -123,8 +128,9 @@ Only tested:
   printing the answer. What `status`, `timeline`, `effect`, `record` and `withdraw` print is compared
   with a separate day-by-day model, on generated rules and notes with lapses in days. The periods are
   also compared with it for lapses in weeks, months and years.
-- Which spellings are the same vendor, that a note gets today's date, that `status` lists each vendor
-  once and in order, the reasons given for a period, and the rest of each answer's wording.
+- Which spellings are the same vendor, which ones `check` says look alike, that a note gets today's
+  date, that `status` lists each vendor once and in order, the reasons given for a period, and the
+  rest of each answer's wording.
 - That by the example's rules, an agreed absence or a sale can only help every condition, and a
   vendor has no badge, trial, established standing or spot on the day of a bar.
 - That a note is saved whole or not at all after a crash or a power cut, and that none is lost when

@@ -178,11 +178,7 @@ fn run(options: Options) -> Text {
   rules_text = rules_source.read()
   rules = rules_parser.parse(rules_text) catch mistake { fail rules_source.refusal(mistake) }
   match options.command {
-    :check => {
-      office = open_office(notes_source, rules, none)
-      conditions = rules.conditions.size.with_noun("condition")
-      "No mistakes in {conditions} and {office.notes.size.with_noun("note")}.\n"
-    }
+    :check => reports.check(open_office(notes_source, rules, none))
     :timeline(name, asking) => {
       office = open_office(notes_source, rules, asking.known_on)
       reports.timeline_of(office, find_vendor(office, name))

@@ -201,6 +201,7 @@ test "every answer is the same without the notes recorded after today, but for a
   )
   later = each(
     "13,2027-03-02,Ana,barred,2027-03-01,,\n",
+    "13,2027-03-02,Aná,sold,2027-03-01,,\n",
     "13,2027-03-02,Ana,,,12,\n14,2037-01-01,Cy,induction,2026-11-01,,\n",
   )
   warning = "standing: the notes from 13 on were recorded after today, and are left out\n"

@@ -3,6 +3,7 @@ import unicode
 import ./calendar { Day, DayOrEnd, date }
 import ./difference { Span }
 import ./impact { Change, Impact }
+import ./look_alikes
 import ./notes { Note, Vendor }
 import ./office { Holding, Office, Standing }
 import ./periods { Cause, Period }
@@ -11,6 +12,17 @@ import ./signals
 import ./timeline { periods_of }
 
 const period_columns: List<Text> = ["first day", "last day", "started by", "ended by"]
+
+pub fn check(office: Office) -> Text {
+  conditions = office.rules.conditions.size.with_noun("condition")
+  var text = "No mistakes in {conditions} and {office.notes.size.with_noun("note")}.\n"
+  for group in look_alikes.groups(office.notes) {
+    names = group.map(first => "{first.vendor.name} (note {first.number})")
+    text += "These may be one vendor: {names.join(", ")}\n"
+  }
+
+  text
+}
 
 pub fn timeline_of(office: Office, vendor: Vendor) -> Text {
   derived = office.timeline(vendor)

@@ -70,3 +70,15 @@ try_shape 100000 300000 forwards
 try_shape 1 300000 backwards
 try_shape 1000 3000 oldest
 try_shape 1 3000 newest
+
+# Every note is about another vendor, and their names look alike in pairs.
+awk 'BEGIN {
+  print "note,recorded,vendor,event,happened,withdraws,remark"
+  for (note = 1; note <= 300000; note++) {
+    printf "%d,2020-01-01,%s %d,sold,2020-01-01,,\n", note, note <= 150000 ? "Jose" : "José",
+      note % 150000
+  }
+}' > notes.csv
+"$PROGRAM" check > out
+test "$(grep -c '^These may be one vendor: ' out)" = 150000
+tail -n 1 out | grep -qF ': Jose 0 (note 150000), José 0 (note 300000)'
