@@ -83,6 +83,13 @@ test mistake_in {
   "event always;condition d;starts on always" => "none"
 }
 
+test "a lapse is an end, so a line on one can be undone every time by a line on the other" {
+  trial = "lapses after 4 weeks;condition review"
+  lines =
+    each("starts when c ends;ends when c lapses", "starts when c lapses;always ends when c ends")
+  expect mistake_in("{trial};{lines}") == "5: review is started and ended by the same thing"
+}
+
 test "`always` only goes before `ends`" {
   line = each(
     "starts on b",
