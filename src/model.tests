@@ -101,10 +101,9 @@ pub fn made_valid(plans: [Plan]) -> List<Plan> {
         line.when = :change(slot % at, change)
       }
 
-      opposite: List<Verb> = if line.verb is :starts { [:ends, :always_ends] } else { [:starts] }
       if line.verb is :renews {
         if plan.lapse is not none { lines.push(line) }
-      } else if not lines.any(other => opposite.has(other.verb) and other.when == line.when) {
+      } else if not has_undone_line(lines + [line], at) {
         lines.push(line)
       }
     }
@@ -114,6 +113,40 @@ pub fn made_valid(plans: [Plan]) -> List<Plan> {
   }
 
   valid
+}
+
+// What a condition can do from one day to the next.
+const two_days: List<List<State>> = [
+  [:not_held, :not_held],
+  [:not_held, :held],
+  [:held, :held],
+  [:held, :just_ended],
+  [:held, :just_lapsed],
+]
+
+// Whether a line's trigger always sets off a line that beats it, and no guard ever lets it win.
+// This tries all that the conditions above could do on a day.
+pub fn has_undone_line(lines: [Line], above_count: Int) -> Bool {
+  var situations: List<List<List<State>>> = [[]]
+  for _ in 0..above_count {
+    situations = situations.flat_map(above => two_days.map(states => above + [states]))
+  }
+
+  lines.any(line => is_undone(line, lines, situations))
+}
+
+fn is_undone(line: Line, lines: [Line], situations: [List<List<State>>]) -> Bool {
+  var dated = Set<(Kind, Int)>()
+  if line.when is :event(kind) { dated.add((kind, 1)) }
+  triggered = situations.filter(above => fires(Line { ..line, proviso: :always }, 1, dated, above))
+  rivals = lines.filter(other => {
+    (line.verb, other.verb) is (:ends, :starts) | (:starts, :always_ends)
+      and triggered.all(above => fires(Line { ..other, proviso: :always }, 1, dated, above))
+  })
+
+  not rivals.is_empty() and triggered.all(above => {
+    not fires(line, 1, dated, above) or rivals.any(rival => fires(rival, 1, dated, above))
+  })
 }
 
 pub fn rules_text(plans: [Plan], scale: Scale) -> Text {

@@ -1,3 +1,5 @@
+import ./model { Line, Plan, Proviso, Verb, When }
+
 const sample = """
   # Every kind of line
   event given, sold,gone
@@ -104,3 +106,49 @@ test "`always` only goes before `ends`" {
 }
 
 expect parse("") fails Mistake { line: 1, message: "there are no conditions" }
+
+// Gives the lines to a third condition, which has a start of its own as well.
+fn expect_models_verdict(lines: [Line]) {
+  start = Line { verb: :starts, when: :event(:c), proviso: :always }
+  above = Plan { lines: [start], lapse: 1, pauses: [] }
+  text = model.rules_text([above, above, Plan { ..above, lines: [start] + lines }], :days)
+  if model.has_undone_line(lines, 2) {
+    expect parse(text) fails Mistake {
+      line: 8,
+      message: "c2 is started and ended by the same thing",
+    }
+  } else {
+    expect parse(text) succeeds
+  }
+}
+
+const triggers: List<When> = [
+  :event(:a),
+  :event(:b),
+  :change(0, :starts),
+  :change(0, :ends),
+  :change(0, :lapses),
+  :change(1, :ends),
+]
+
+const provisos: List<Proviso> = [:always, :during(0), :outside(0), :during(1), :outside(1)]
+
+fn every_line(verb: Verb) -> List<Line> {
+  triggers.flat_map(when => provisos.map(proviso => Line { verb, when, proviso }))
+}
+
+test "a start and another line are refused just if the model always has one undo the other" {
+  verb = each(Verb.all)
+  for start in every_line(:starts) {
+    for other in every_line(verb) { expect_models_verdict([start, other]) }
+  }
+}
+
+test "so is a line that two others undo between them" {
+  (weak, strong): (Verb, Verb) = each((:ends, :starts), (:starts, :always_ends))
+  proviso = each(provisos)
+  for line in every_line(weak) {
+    first = Line { verb: strong, when: line.when, proviso }
+    for second in every_line(strong) { expect_models_verdict([first, line, second]) }
+  }
+}
