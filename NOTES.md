@@ -64,7 +64,9 @@
 - A month from January 31 is over when the last day of February begins. A renewal never shortens the
   time that's left.
 - The rules are refused if a condition has no start, is renewed or paused but has no lapse, or has an
-  end that the same trigger's start would always undo, or a start that its `always ends` would.
+  end that the same trigger's start would always undo, or a start that its `always ends` would. Here a
+  lapse is also an end, and guards only help if they leave a day on which the weaker line wins. Each
+  condition is judged by its own lines, as if those above it could start, end or lapse on any day.
 - `notes.csv` may have more columns, in any order. Text that a spreadsheet would run, or take for a
   number such as 007, is written with a leading `'`, which is dropped when it's read. Dates aren't, and
   are refused if a spreadsheet saves them in another form.

@@ -131,6 +131,8 @@ Only tested:
 - Which spellings are the same vendor, which ones `check` says look alike, that a note gets today's
   date, that `status` lists each vendor once and in order, the reasons given for a period, and the
   rest of each answer's wording.
+- That a line which is undone every time by the same trigger is refused, and that lines which both
+  matter aren't. The pairs of lines are compared with a model that tries every kind of day.
 - That by the example's rules, an agreed absence or a sale can only help every condition, and a
   vendor has no badge, trial, established standing or spot on the day of a bar.
 - That a note is saved whole or not at all after a crash or a power cut, and that none is lost when

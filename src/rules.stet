@@ -32,6 +32,19 @@ pub type Trigger = event(Text) | turn(condition: Text, turn: Turn)
 // `while` needs the condition to hold on the trigger's day, and `unless` needs it not to.
 pub data Guard { condition: Text, must_hold: Bool }
 
+pub fn Guard.opposite(self) -> Guard { Guard { ..self, must_hold: not @must_hold } }
+
+// Whether `other` happens on every day that this does. A lapse is also an end.
+pub fn Trigger.sets_off(self, other: Trigger) -> Bool {
+  self == other or (self is :turn(name, :lapses) and other == :turn(name, :ends))
+}
+
+// A condition holds on the day that it starts, and not on the day that it ends or lapses.
+pub fn Trigger.implied_guard(self) -> Guard? {
+  :turn(condition, turn) = self else return none
+  Guard { condition, must_hold: turn is :starts }
+}
+
 pub fn Condition.has_effect(self, effect: Effect) -> Bool {
   @clauses.any(clause => clause.effect == effect)
 }

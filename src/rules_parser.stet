@@ -200,11 +200,19 @@ fn is_always_undone(clause: Clause, condition: Condition) -> Bool {
     :always_ends | :renews => return false
   }
 
-  condition.clauses.any(other => {
-    other.effect == stronger
-      and other.trigger == clause.trigger
-      and (other.guard is none or other.guard == clause.guard)
-  })
+  rivals = condition.clauses.filter(
+    other => other.effect == stronger and clause.trigger.sets_off(other.trigger)
+  )
+  if rivals.is_empty() { return false }
+
+  // The clause only wins on a day when it applies and no rival does, which needs all of these.
+  var needs = [clause.guard, clause.trigger.implied_guard()].filter_map(guard => guard)
+  for rival in rivals {
+    guard = rival.guard else return true
+    needs.push(guard.opposite())
+  }
+
+  needs.any(guard => needs.has(guard.opposite()))
 }
 
 fn Parser.mistake(self, message: Str) -> Mistake { Mistake { line: @line, message } }

@@ -107,6 +107,24 @@ test "`always` only goes before `ends`" {
 
 expect parse("") fails Mistake { line: 1, message: "there are no conditions" }
 
+// Gives the lines to a condition below c, which can lapse or be ended, and d.
+fn is_accepted(lines: Str) -> Bool {
+  mistake = mistake_in("ends on b;lapses after 1 day;condition d;starts on b;condition e;{lines}")
+  expect mistake is "none" | "8: e is started and ended by the same thing"
+  mistake == "none"
+}
+
+test is_accepted {
+  "starts when c lapses;ends when c ends"                          => true
+  "starts when c ends;always ends when c lapses"                   => true
+  "starts when c ends while d;ends when c lapses"                  => true
+  "starts when c lapses;always ends when c ends unless d"          => true
+  "starts when c ends;ends when c lapses while d"                  => false
+  "starts when c ends while d;ends when c lapses while d"          => false
+  "starts when c ends unless c;ends when c lapses"                 => false
+  "starts on a;always ends on a while d;always ends on a unless d" => false
+}
+
 // Gives the lines to a third condition, which has a start of its own as well.
 fn expect_models_verdict(lines: [Line]) {
   start = Line { verb: :starts, when: :event(:c), proviso: :always }
