@@ -3,17 +3,6 @@
 ## Open questions about the spec
 - **Which spot?** A vendor has a claim to a spot or doesn't, and the spot's name is only a remark. So
   if a late note restores a claim to a spot that has been given to someone else, staff have to notice.
-- **Are the rules part of what the office knew?** They aren't dated here. Today's rules are applied to
-  every day, so editing them can change the answers about the past, even with `--known-on`.
-- **Can a wrong note be corrected?** The spec doesn't say. It can be withdrawn by a later note, which
-  leaves what was known before then as it was. But a note that was recorded while the clock was ahead
-  stops all recording, even its own withdrawal, until that date or until the file is mended by hand.
-- **Should a mistake in a later row stop a question about an earlier date?** It does, since the row's
-  own date might be what's wrong.
-- **Should `check` warn of rules under which good news costs days?** It doesn't. See rule 5.
-- **Must the command notice notes that were removed by other means?** It can't, as `notes.csv` is the
-  only record. Saving a spreadsheet that was opened before a note was recorded loses that note, and a
-  copy that was cut short may still read as valid.
 
 ## Rules that must always hold
 1. What I hold, I keep until an event or a stated lapse ends it.
@@ -44,8 +33,6 @@
   the answer are marked "to come", and suppose that no more notes arrive.
 - A note can't be recorded on a date before the last note's, so a clock that went back is refused.
 - Notes whose recorded date is after today are left out, with a warning, unless `--known-on` is given.
-- A mistake anywhere in either file stops every command, even one that asks about an earlier date. So
-  an event that any note uses has to stay in the rules.
 - Vendors' names match whatever their case, the spaces around their words and any invisible
   characters. Accents and punctuation count, but i and Turkish ı are one letter, as they share a
   capital. Names in the rules match exactly. `--new-vendor` is refused for a name that's in use.

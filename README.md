@@ -90,6 +90,21 @@ or `unless CONDITION`, and then it only applies on days when that holds, or does
 Notes have no time of day. So in the example, a badge `ends on badge_returned`, which lets a vendor
 swap theirs and keep their standing, but it `always ends on barred`.
 
+## Limits
+
+- The rules aren't dated. Editing them can change answers about the past, even with `--known-on`.
+- A wrong note is withdrawn, not erased. It stays in the file, and in what was known until then.
+- A mistake in any row, or in the rules, stops every command, even one about an earlier date. So an
+  event that any note uses has to stay in the rules.
+- Rules under which good news costs days are accepted with no warning. `record --dry-run` shows the loss.
+- Turkish ı and i are one letter in names, so Sıla and Sila are one vendor.
+- Notes that are removed by other means can't be noticed, as when someone saves a spreadsheet that was
+  opened before they were recorded, or a copy is cut short.
+- A note that was recorded while the clock was ahead stops all recording until that date. To mend it,
+  set the clock right and edit `notes.csv` while nobody is recording. In each such row, change
+  `recorded` to the real date, which can't be before that of the row above. Change `happened` too if it
+  came from the clock, and then run `standing check`.
+
 ## What's proved, and what's tested
 
 [src/meaning.stet](src/meaning.stet) says what the table above means, one day at a time, and
@@ -112,7 +127,7 @@ Proved, for all rules and notes:
   the days that are held only with it, and the losses those that are held only without it.
 - Noting an event never costs a day of a condition that the event can only help, as rule 5 in
   [NOTES.md](NOTES.md) defines that. Other conditions can lose days, such as one that starts when a
-  paused trial lapses. The command accepts such rules, and `record --dry-run` shows the loss.
+  paused trial lapses.
 - Rules that are accepted never define a condition twice, or name one that isn't above.
 - If `record` or `withdraw` succeeds, and isn't a dry run, it has saved one new note. That has the
   vendor, the event and its day (or the note to withdraw) and the remark that were asked for.

@@ -494,6 +494,16 @@ test "a clock that went back can't add to what was known earlier" with scenarios
   })
 }
 
+test "a note from a clock that was ahead can be mended by hand" with scenarios {
+  with_example(() => {
+    write_file("notes.csv", concat([example_notes, "13,2037-03-01,Ana,sold,2037-03-01,,\n"]))
+    expect run_command("record Bo sold").exit_code == 1
+    write_file("notes.csv", concat([example_notes, "13,2027-03-01,Ana,sold,2027-03-01,,\n"]))
+    expect run_command("check") == printed("No mistakes in 5 conditions and 13 notes.")
+    expect run_command("record Bo sold").exit_code == 0
+  })
+}
+
 table Concurrent | arguments: Str {
   sale           | "record Ana sold"
   newcomer       | "record Cy induction --new-vendor"
