@@ -89,8 +89,6 @@ pub proof fn nothing_holds_on_an_always_end(
 
   claim not holds(rules.conditions, events, condition.name, day)
   claim not meaning.lapses(rules.conditions, events, condition.name, day)
-
-  meaning.conditions_below_change_nothing(rules, events, at, rules.conditions.size, day)
 }
 
 // Whether, up to `last`, `after` gives the condition all the starts, renewals and pauses that
