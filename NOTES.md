@@ -1,8 +1,9 @@
 # Notes
 
 ## Open questions about the spec
-- **Which spot?** A vendor has a claim to a spot or doesn't, and the spot's name is only a remark. So
-  if a late note restores a claim to a spot that has been given to someone else, staff have to notice.
+- **Should a place be forgotten once all of its notes are withdrawn?** `places` no longer lists it. But
+  `--new-place` works like `--new-vendor`, so `record` still knows it, and takes the same misspelling
+  again without asking.
 
 ## Rules that must always hold
 1. What I hold, I keep until an event or a stated lapse ends it.
@@ -25,6 +26,10 @@
 7. A note that was recorded is never lost or altered.
 8. On a day when an `always ends` line applies to me, I don't hold that condition, whatever else is
    noted and in whatever order.
+9. If someone else has my place on a day, `clashes` lists that day, and so did the note that caused it.
+   No other day is called a clash.
+10. Places never change which conditions I hold, on any day.
+11. The same notes give me the same places, in whatever order they arrive.
 
 ## Other rules that a user would notice
 - Today is the date in the machine's time zone. What was known on a date includes all of that day.
@@ -57,3 +62,11 @@
 - `notes.csv` may have more columns, in any order. Text that a spreadsheet would run, or take for a
   number such as 007, is written with a leading `'`, which is dropped when it's read. Dates aren't, and
   are refused if a spreadsheet saves them in another form.
+- Places match and sort as vendors' names do. Every answer, even `notes`, spells a place as the first
+  note that names it does, whoever that's about and even if it's withdrawn.
+- `--new-place` is refused for a place that any note names, and without `--at`.
+- A start only names a place if one of that event's own `starts on` lines applies on its day. A place
+  is kept through an end and a start on one day, since that's one period.
+- `has a place` is accepted in a condition with no `starts on` line. Its holders have no place.
+- Holding the condition with no place isn't a place, so it gets no line in an effect's `places` block
+  or in `timeline`'s table. A dry run's closing line comes after that block.
