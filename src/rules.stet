@@ -2,7 +2,11 @@
 import ./calendar { Length }
 import ./periods { Turn }
 
-pub type Rules { pub events: Set<Text> = Set(), pub readonly conditions: List<Condition> = [] }
+pub type Rules {
+  pub events: Set<Text> = Set(),
+  pub readonly conditions: List<Condition> = [],
+  pub placed_name: Text? = none,  // The condition that has the line `has a place`.
+}
   claim every at, condition in @conditions { condition.can_follow(@conditions[..at]) }
 
 pub fn Rules.new() -> Rules { Rules {} }
@@ -14,6 +18,17 @@ pub fn Rules.add(edit self, take condition: Condition) {
   @conditions.push(condition)
 }
 
+// Returns the condition that has a place.
+pub fn Rules.placed(self) -> read Condition? {
+  name = try @placed_name
+  @conditions.first_where(condition => condition.name == name)
+}
+
+// Whether a note of this event may name a place.
+pub fn Rules.takes_place(self, event: Str) -> Bool {
+  @placed() is some(condition) and condition.clauses.any(clause => clause.starts_on(event))
+}
+
 pub data Condition {
   name: Text,
   clauses: List<Clause> = [],
@@ -23,6 +38,10 @@ pub data Condition {
 
 // One trigger of a line such as `ends on no_show unless agreed_absence`.
 pub data Clause { effect: Effect, trigger: Trigger, guard: Guard? }
+
+pub fn Clause.starts_on(self, event: Str) -> Bool {
+  @effect is :starts and @trigger is :event(name) and name == event
+}
 
 // On one day, `always_ends` beats `starts`, which beats `ends`, which beats `renews`.
 pub type Effect = starts | ends | always_ends | renews

@@ -47,8 +47,23 @@ fn Parser.read_statement(edit self, edit words: Scanner) {
   }
 
   var condition = @current.take() else fail @expected("event or condition", edit words)
-  @read_clause(edit words, edit condition)
+  if eat_keyword(edit words, "has") {
+    @read_place(edit words, condition.name)
+  } else {
+    @read_clause(edit words, edit condition)
+  }
+
   @current = condition
+}
+
+fn Parser.read_place(edit self, edit words: Scanner, condition: Str) {
+  if not eat_keyword(edit words, "a") or not eat_keyword(edit words, "place") {
+    fail @mistake("expected the line to be \"has a place\"")
+  }
+
+  if @rules.placed_name is some(first) { fail @mistake("{first} already has a place") }
+
+  @rules.placed_name = condition
 }
 
 fn Parser.read_clause(self, edit words: Scanner, edit condition: Condition) {

@@ -83,6 +83,20 @@ test mistake_in {
   "condition d;starts on a while c;always ends on a" => "4: d is started and ended by the same thing"
   "condition d;starts on a;always ends on a while c" => "none"
   "event always;condition d;starts on always" => "none"
+  "has a place"                               => "none"
+  "has place"                                 => "4: expected the line to be \"has a place\""
+  "has a spot"                                => "4: expected the line to be \"has a place\""
+  "has a place while c"                       => "4: expected the end of the line, but found \"while c\""
+  "has a place;has a place"                   => "5: c already has a place"
+  "has a place;condition d;starts on b;has a place" => "7: c already has a place"
+  "event d;has a place"                       => "5: expected event or condition, but found \"has a place\""
+}
+
+test "just the events that start the condition with a place take one" {
+  (plain, placed) = (parse(sample), parse("{sample}\nhas a place"))
+  expect plain.events.all(event => not plain.takes_place(event))
+  expect placed.events.keys().filter(event => placed.takes_place(event)) == ["given", "sold"]
+  expect placed.conditions == plain.conditions
 }
 
 test "a lapse is an end, so a line on one can be undone every time by a line on the other" {
