@@ -62,7 +62,7 @@ pub proof fn no_day_is_lost(
   require reach.fits(rules)
   require every note in fewer { more.has(note) }
   require every note in more {
-    fewer.has(note) or (note.content is :happened(event, _) and event == reach.event)
+    fewer.has(note) or (note.content is :happened(event, _, _) and event == reach.event)
   }
 
   claim every name in reach.safe {
@@ -101,7 +101,7 @@ pub proof fn no_loss_is_shown(
 ) {
   require reach.fits(rules), rules.conditions.has(condition), reach.safe.has(condition.name)
   require 1 <= number <= book.notes.size
-  require book.notes[number - 1].content is :happened(event, _) and event == reach.event
+  require book.notes[number - 1].content is :happened(event, _, _) and event == reach.event
   claim if impact.of_note(rules, book, number) returns effect {
     not impact.shows_loss(effect.changes, condition.name, day)
   }

@@ -48,11 +48,7 @@ fn cost_of_absence(lines: Str) -> Text {
   expect safe[..2] == ["away", "trial"]
 
   var text = Text(if safe.has("established") { "covered" } else { "not covered" })
-  for change in impact.of_note(
-    read_rules,
-    notes_file.parse(trial_notes, read_rules.events),
-    3,
-  ).changes {
+  for change in impact.of_note(read_rules, notes_file.parse(trial_notes, read_rules), 3).changes {
     for span in change.lost {
       expect change.condition.name == "established"
       text += ", loses {calendar.date(span.from)} to {calendar.date(span.until - 1)}"

@@ -76,7 +76,7 @@ fn Source.refusal(self, mistake: Mistake) -> Refused {
 fn Source.read(self) -> Text { io.read_text(@path) }
 
 fn Source.parse_notes(self, text: Str, rules: Rules) -> Notebook {
-  notes_file.parse(text, rules.events) catch mistake { fail @refusal(mistake) }
+  notes_file.parse(text, rules) catch mistake { fail @refusal(mistake) }
 }
 
 fn today() -> Day {
@@ -153,7 +153,7 @@ fn Source.with_request(
   var book = @parse_notes(text, rules)
   note = recording.record(edit book, rules, request, remark, today())
   longer = notes_file.with_note(text, note)
-  if not notes_file.reads_as(longer, rules.events, book) {
+  if not notes_file.reads_as(longer, rules, book) {
     fail Refused {
       message: "{@name} wouldn't read back the same with this note, so it wasn't recorded",
     }
@@ -165,8 +165,8 @@ fn Source.with_request(
 // Whether `longer` keeps all of `text`, and reads as the same notes and the one that was asked for.
 spec fn adds_one_note(longer: Str, text: Str, rules: Rules, request: Request, remark: Str) -> Bool {
   longer.starts_with(text)
-    and notes_file.parse(text, rules.events) returns before
-    and notes_file.parse(longer, rules.events) returns after
+    and notes_file.parse(text, rules) returns before
+    and notes_file.parse(longer, rules) returns after
     and after.notes.size == before.notes.size + 1
     and before.notes.is_prefix_of(after.notes)
     and request.is_met_by(after.notes[before.notes.size], remark)

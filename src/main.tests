@@ -530,6 +530,70 @@ test "a reader that goes away ends the tool with 141" with scenarios {
   })
 }
 
+const place_rules = """
+  event badge_issued, barred, spot_given, spot_given_up, sold, absence_agreed, came_back
+
+  condition badge
+    starts on badge_issued
+    always ends on barred
+
+  condition agreed_absence
+    starts on absence_agreed
+    ends on came_back
+
+  condition spot
+    has a place
+    starts on spot_given while badge
+    ends on spot_given_up
+    ends when badge ends
+    lapses after 14 days
+    renews on sold
+    pauses while agreed_absence
+  """
+
+// Cy is given Ana's spot, and then a late note gives it back to her too.
+const restored_rows = """
+  1,2026-11-01,Ana,badge_issued,2026-11-01,,
+  2,2026-11-01,Ana,spot_given at station steps,2026-11-01,,
+  3,2026-11-02,Bo,badge_issued,2026-11-02,,
+  4,2026-11-02,Bo,spot_given at library,2026-11-02,,
+  5,2026-11-16,Cy,badge_issued,2026-11-16,,
+  6,2026-11-16,Cy,spot_given at Station Steps,2026-11-16,,
+  7,2026-11-16,Di,badge_issued,2026-11-16,,
+  8,2026-11-16,Di,spot_given,2026-11-16,,
+  9,2026-11-17,Di,spot_given at libary,2026-11-17,,
+  10,2026-11-17,Di,,,9,
+  11,2026-11-25,Ana,came_back,2026-11-25,,
+  12,2026-11-27,Ana,absence_agreed,2026-11-04,,
+  13,2026-12-01,Cy,spot_given at library,2026-11-28,,
+  """
+
+test "a note's place is shown as it was first spelled, but not under started by" with scenarios {
+  with_files(place_rules, restored_rows, () => {
+    expect run_command("notes Cy") == printed("""
+      Cy, as known on 2027-03-01
+      note  recorded    says                                               remark
+      5     2026-11-16  badge_issued on 2026-11-16
+      6     2026-11-16  spot_given at station steps on 2026-11-16
+      13    2026-12-01  spot_given at library on 2026-11-28 (3 days late)
+      """)
+    effect = run_command("effect 6").stdout
+    expect effect.lines()[0]
+      == "Note 6 about Cy, recorded on 2026-11-16: spot_given at station steps on 2026-11-16"
+    expect effect.contains("  spot_given (note 6)  ")
+  })
+}
+
+test "a place on another event is a mistake" with scenarios {
+  rows = """
+    1,2026-11-01,Ana,badge_issued,2026-11-01,,
+    2,2026-11-02,Ana,sold at library,2026-11-02,,
+    """
+  with_files(place_rules, rows, () => {
+    expect run_command("check") == refused("notes.csv, line 3: sold doesn't take a place")
+  })
+}
+
 // The tests below compare what the commands print with the model, on generated rules and notes.
 fn with_office(plans: [Plan], entries: [Entry], scene: fn()) {
   scenarios.run(main, autostart: false, () => {

@@ -7,7 +7,7 @@ import ./rules { Rules }
 // Whether a note about this vendor tells of the event on that day, and hasn't been withdrawn.
 pub spec fn stands(all: [Note], vendor: Vendor, event: Str, day: Int) -> Bool {
   any note in all {
-    note.content is :happened(name, on)
+    note.content is :happened(name, on, _)
       and name == event
       and on == day
       and counts(note, all, vendor)
@@ -36,15 +36,15 @@ spec fn events_among(some_notes: [Note], all: [Note], vendor: Vendor) -> [Event]
   claim every event: Event {
     result.has(event) == any note in some_notes {
       note.number == event.note_number
-        and note.content == :happened(event.name, event.day)
+        and note.content == :happened(event.name, event.day, event.place)
         and counts(note, all, vendor)
     }
   }
 
   last = some_notes.last() else return []
   earlier = events_among(some_notes[..some_notes.size - 1], all, vendor)
-  if last.content is :happened(name, day) and counts(last, all, vendor) {
-    earlier + [Event { name, day, note_number: last.number }]
+  if last.content is :happened(name, day, place) and counts(last, all, vendor) {
+    earlier + [Event { name, day, note_number: last.number, place }]
   } else {
     earlier
   }
@@ -84,7 +84,7 @@ pub spec fn is_reordering(b: [Note], a: [Note], places: [Int]) -> Bool {
     })
     and every at, place in places {
       0 <= place < b.size and b[place].vendor.key == a[at].vendor.key and match a[at].content {
-        :happened(_, _) => b[place].content == a[at].content
+        :happened(_, _, _) => b[place].content == a[at].content
         :withdraws(number) =>
           b[place].content is :withdraws(moved) and places.get(number - 1) == moved - 1
       }

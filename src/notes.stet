@@ -5,13 +5,26 @@ import ./calendar { Day }
 // Two spellings are the same vendor if they have the same key.
 pub type Vendor { pub readonly name: Text, pub readonly key: Text }
 
-// Returns none for a name that's blank or can't be printed.
 pub fn Vendor.named(typed: Str) -> Vendor? {
+  (name, key) = try name_and_key(typed)
+  Vendor { name, key }
+}
+
+// Somewhere to sell. Its spellings match as a vendor's do.
+pub type Place { pub readonly name: Text, pub readonly key: Text }
+
+pub fn Place.named(typed: Str) -> Place? {
+  (name, key) = try name_and_key(typed)
+  Place { name, key }
+}
+
+// Returns none for a name that's blank or can't be printed.
+fn name_and_key(typed: Str) -> (Text, Text)? {
   name = unicode.words(typed).join(" ")
   key = name_key(name)
   if key.is_empty() or name.chars.any(char => char.is_unsafe_to_print()) { return none }
 
-  Vendor { name, key }
+  (name, key)
 }
 
 // Turkish pairs I with ı and İ with i, where other languages pair I with i. So for case not to
@@ -26,7 +39,12 @@ fn name_key(name: Str) -> Text {
   unicode.nfc(folded.replace("ı", "i").replace("i\u{307}", "i"))
 }
 
-pub type Content = happened(event: Text, day: Day) | withdraws(number: Int)
+pub type Content = happened(event: Text, day: Day, place: Place?) | withdraws(number: Int)
+
+// An event as the notes file and the answers give it, such as "spot_given at library".
+pub fn event_text(event: Str, place: Place?) -> Text {
+  if place is some(named) { "{event} at {named.name}" } else { event }
+}
 
 pub data Note { number: Int, recorded: Day, vendor: Vendor, content: Content, remark: Text = "" }
 
@@ -123,11 +141,12 @@ pub fn first_spelling(notes: [Note], vendor: Vendor) -> Vendor? {
 }
 
 // Something that happened. It leaves out when the office heard of it, so that can't matter.
-pub data Event { name: Text, day: Day, note_number: Int }
+pub data Event { name: Text, day: Day, note_number: Int, place: Place? = none }
 
 pub spec fn tells_of(notes: [Note], event: Event) -> Bool {
   (any note in notes {
-    note.number == event.note_number and note.content == :happened(event.name, event.day)
+    note.number == event.note_number
+      and note.content == :happened(event.name, event.day, event.place)
   }) and not any note in notes { note.content == :withdraws(event.note_number) }
 }
 
@@ -142,12 +161,12 @@ pub fn events(notes: [Note]) -> List<Event> {
       found.has(event)
         == (not withdrawn.has(event.note_number) and any i in 0..at {
           notes[i].number == event.note_number
-            and notes[i].content == :happened(event.name, event.day)
+            and notes[i].content == :happened(event.name, event.day, event.place)
         })
     }
 
-    if note.content is :happened(name, day) and not withdrawn.has(note.number) {
-      found.push(Event { name, day, note_number: note.number })
+    if note.content is :happened(name, day, place) and not withdrawn.has(note.number) {
+      found.push(Event { name, day, note_number: note.number, place })
     }
   }
 

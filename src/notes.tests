@@ -3,7 +3,13 @@ fn vendor(name: Str) -> Vendor { Vendor.named(name) else panic("the test has a b
 // A sale on day 1 is noted on day 5, and that note is withdrawn on day 8.
 fn sample() -> Notebook {
   var book = Notebook.new()
-  book.add(Note { number: 1, recorded: 5, vendor: vendor("Ana"), content: :happened("sold", 1) })
+  book.add(Note {
+    number: 1,
+    recorded: 5,
+    vendor: vendor("Ana"),
+    content: :happened("sold", 1, none),
+  })
+
   book.add(Note { number: 2, recorded: 8, vendor: vendor("ana"), content: :withdraws(1) })
   book
 }
@@ -16,7 +22,13 @@ test "a note counts from when it's recorded until it's withdrawn" {
 
 test "a note that doesn't fit the earlier ones is refused" {
   var book = sample()
-  next = Note { number: 3, recorded: 8, vendor: vendor("Ana"), content: :happened("sold", 20) }
+  next = Note {
+    number: 3,
+    recorded: 8,
+    vendor: vendor("Ana"),
+    content: :happened("sold", 20, none),
+  }
+
   expect book.add(Note { ..next, number: 4 }) fails :wrong_number(3)
   expect book.add(Note { ..next, recorded: 7 }) fails :recorded_before(8)
   expect book.add(Note { ..next, content: :withdraws(1) }) fails :already_withdrawn(1)

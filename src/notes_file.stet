@@ -1,11 +1,13 @@
 // The notes as CSV, with a row for each.
 import csv
 import time
+import unicode
 import ./calendar
 import ./mistake { Mistake }
-import ./notes { Content, Note, Notebook, Vendor }
+import ./notes { Content, Note, Notebook, Place, Vendor }
+import ./rules { Rules }
 
-// A row has either `event` and `happened`, or `withdraws`.
+// A row has either `event` and `happened`, or `withdraws`. A place is in the event's cell.
 data Row {
   note: Int,
   recorded: time.Date,
@@ -18,9 +20,9 @@ data Row {
 
 Row is csv.Csv { is_saved = true }
 
-// `events` has the names that the rules declare. An empty text has no notes.
-pub fn parse(text: Str, events: Set<Text>) -> Notebook fails Mistake {
-  read_rows(text, events) catch e {
+// An empty text has no notes.
+pub fn parse(text: Str, rules: Rules) -> Notebook fails Mistake {
+  read_rows(text, rules) catch e {
     fail match e {
       csv.ParseError(bad) => Mistake { line: bad.line, message: "{bad.kind.message()}" }
       csv.RecordError(bad) => Mistake { line: bad.line, message: "{bad.column}: {bad.message}" }
@@ -29,7 +31,7 @@ pub fn parse(text: Str, events: Set<Text>) -> Notebook fails Mistake {
   }
 }
 
-fn read_rows(text: Str, events: Set<Text>) -> Notebook {
+fn read_rows(text: Str, rules: Rules) -> Notebook {
   var book = Notebook.new()
   if text.is_empty() { return book }
 
@@ -40,9 +42,17 @@ fn read_rows(text: Str, events: Set<Text>) -> Notebook {
     }
   }
 
+  var spellings = Map<Text, Place>()
   while reader.next() {
     row = reader.decode<Row>(csv.RecordOptions { unescape_formulas: true })
-    book.add(note_from(row, reader.line, events)) catch notes.Refusal(refusal) {
+    var note = note_from(row, reader.line, rules)
+
+    // Every note gets a place as it was first spelled, so every answer does.
+    if edit note.content is :happened(_, _, some(place)) {
+      place = copy spellings.get_or_insert(place.key, place)
+    }
+
+    book.add(note) catch notes.Refusal(refusal) {
       fail Mistake { line: reader.line, message: "{refusal}" }
     }
   }
@@ -50,17 +60,16 @@ fn read_rows(text: Str, events: Set<Text>) -> Notebook {
   book
 }
 
-fn note_from(row: Row, line: Int, events: Set<Text>) -> Note {
+fn note_from(row: Row, line: Int, rules: Rules) -> Note {
   vendor = Vendor.named(row.vendor)
     else fail Mistake { line, message: "the vendor's name is blank, or can't be printed" }
   content: Content = match (row.event, row.happened, row.withdraws) {
-    (some(event), some(date), none) => :happened(event, date.day_number())
+    (some(cell), some(date), none) => {
+      (event, place) = read_event(cell, line, rules)
+      :happened(event, date.day_number(), place)
+    }
     (none, none, some(number)) => :withdraws(number)
     else => fail Mistake { line, message: "fill in either event and happened, or just withdraws" }
-  }
-
-  if content is :happened(event, _) and not events.has(event) {
-    fail Mistake { line, message: "the rules have no event named {event}" }
   }
 
   Note {
@@ -70,6 +79,26 @@ fn note_from(row: Row, line: Int, events: Set<Text>) -> Note {
     content,
     remark: row.remark else "",
   }
+}
+
+// Reads a cell such as "sold" or "spot_given at station steps".
+fn read_event(cell: Str, line: Int, rules: Rules) -> (Text, Place?) {
+  if rules.events.has(cell) { return (cell, none) }
+
+  words = unicode.words(cell)
+  [event, "at", ..] = words
+    else fail Mistake { line, message: "the rules have no event named {cell}" }
+  if not rules.events.has(event) {
+    fail Mistake { line, message: "the rules have no event named {event}" }
+  }
+
+  if not rules.takes_place(event) {
+    fail Mistake { line, message: "{event} doesn't take a place" }
+  }
+
+  place = Place.named(words[2..].join(" "))
+    else fail Mistake { line, message: "the place's name is blank, or can't be printed" }
+  (event, place)
 }
 
 // Adds a row to a text that `parse` has accepted, in that text's columns and line endings.
@@ -82,10 +111,10 @@ pub fn with_note(text: Str, note: Note) -> Text {
 
 // The CSV library doesn't promise enough to prove that a new row leaves the others reading as they
 // did, so this is asked of each text before it's saved.
-pub fn reads_as(text: Str, events: Set<Text>, expected: Notebook) -> Bool {
-  claim result == (parse(text, events) returns book and book.notes == expected.notes)
+pub fn reads_as(text: Str, rules: Rules, expected: Notebook) -> Bool {
+  claim result == (parse(text, rules) returns book and book.notes == expected.notes)
 
-  book = parse(text, events) catch _ { return false }
+  book = parse(text, rules) catch _ { return false }
   book.notes == expected.notes
 }
 
@@ -116,7 +145,11 @@ fn row_from(note: Note) -> Row {
   }
 
   match note.content {
-    :happened(event, day) => Row { ..row, event, happened: calendar.date(day) }
+    :happened(event, day, place) => Row {
+      ..row,
+      event: notes.event_text(event, place),
+      happened: calendar.date(day),
+    }
     :withdraws(number) => Row { ..row, withdraws: number }
   }
 }

@@ -1,8 +1,14 @@
 import ./calendar { Day }
+import ./rules_parser
 
 const header = "note,recorded,vendor,event,happened,withdraws,remark\n"
 const first_row = "1,1970-01-06,Ana,sold,1970-01-02,,\n"
-const sold: Set<Text> = Set.of(["sold"])
+const office_rules = rules_parser.parse("""
+  event sold, given, at, -1, 007
+  condition spot
+    has a place
+    starts on given, at, -1, 007
+  """)
 
 fn withdrawal(remark: Str) -> Note {
   vendor = Vendor.named("Ana") else panic("that's a name")
@@ -16,28 +22,43 @@ test "a row is added to what's there, in its columns and line endings" {
   by_hand = "\u{feff}vendor,by,note,recorded,event,happened,withdraws,remark\r\nAna,JK,1,1970-01-06,sold,1970-01-02,,"
   expect with_note(by_hand, withdrawal("=1"))
     == by_hand + "\r\n" + `"Ana","","2","1970-01-08","","","1","'=1"` + "\r\n"
-  expect parse(with_note(by_hand, withdrawal("=1")), sold).notes[1] == withdrawal("=1")
+  expect parse(with_note(by_hand, withdrawal("=1")), office_rules).notes[1] == withdrawal("=1")
 }
 
-fn expect_read_back(name: Str, event: Str, recorded: Day, happened: Day, remark: Str) {
+fn expect_read_back(
+  name: Str,
+  event: Str,
+  place: Place?,
+  recorded: Day,
+  happened: Day,
+  remark: Str,
+) {
   vendor = Vendor.named(name) else return
-  first = Note { number: 1, recorded, vendor, content: :happened(event, happened), remark }
+  first = Note { number: 1, recorded, vendor, content: :happened(event, happened, place), remark }
   second = Note { ..first, number: 2, content: :withdraws(1) }
-  expect parse(with_note(with_note("", first), second), Set.of([Text(event)])).notes
-    == [first, second]
+  expect parse(with_note(with_note("", first), second), office_rules).notes == [first, second]
 }
 
 test "any note reads back the same" (name: Text, recorded: Day, happened: Day, remark: Text) {
-  expect_read_back(name, "sold", recorded, happened, remark)
+  expect_read_back(name, "sold", none, recorded, happened, remark)
+}
+
+test "so does any place" (place: Text) {
+  expect_read_back("Ana", each("given", "at"), Place.named(place), 0, 0, "")
 }
 
 test "text that a spreadsheet would change reads back the same" {
   text = each("007", "=A1", "'=A1", "'tis", "-x", "a,\"b\"", " a\r\nb ", "1-2")
-  expect_read_back(text, each("sold", "-1", "007"), 0, 0, text)
+  expect_read_back(text, each("sold", "-1", "007"), none, 0, 0, text)
+  expect_read_back("Ana", each("given", "-1", "007"), Place.named(text), 0, 0, "")
+}
+
+test "a place may have the word at in its name" {
+  expect_read_back("Ana", each("given", "at"), Place.named(each("at", "bench at pier")), 0, 0, "")
 }
 
 fn mistake_in(row: Str) -> Text {
-  _ = parse(header + first_row + row, sold) catch mistake {
+  _ = parse(header + first_row + row, office_rules) catch mistake {
     return "{mistake.line}: {mistake.message}"
   }
 
@@ -55,7 +76,26 @@ test mistake_in {
   "2,1970-01-06,Bo"                     => "3: a row has a different number of cells than the header"
 }
 
-expect parse("name,day\n", sold) fails Mistake { line: 1, message: "there's no column named note" }
+test "a row may name a place or leave it out, but only for an event that takes one" {
+  (cell, expected) = each(
+    ("given", "none"),
+    ("given at library", "none"),
+    ("given at", "3: the place's name is blank, or can't be printed"),
+    ("given at ", "3: the place's name is blank, or can't be printed"),
+    ("given at \u{200b}", "3: the place's name is blank, or can't be printed"),
+    ("given at a\u{1b}b", "3: the place's name is blank, or can't be printed"),
+    ("sold at library", "3: sold doesn't take a place"),
+    ("gvien at library", "3: the rules have no event named gvien"),
+    ("given by library", "3: the rules have no event named given by library"),
+    ("given atrium", "3: the rules have no event named given atrium"),
+  )
+  expect mistake_in("2,1970-01-06,Bo,{cell},1970-01-02,,") == expected
+}
+
+expect parse("name,day\n", office_rules) fails Mistake {
+  line: 1,
+  message: "there's no column named note",
+}
 
 // The ways in which a file that was written by hand or by a spreadsheet can differ from ours.
 type Column = note | recorded | vendor | event | happened | withdraws | remark | other | unnamed
@@ -95,7 +135,7 @@ fn cell(column: Column, number: Int, remark: Str) -> Text {
 // A note that didn't read back would be refused, so this shows that staff aren't turned away.
 fn expect_row_is_added(layout: Layout, remarks: [Text], name: Str, remark: Str) {
   text = written_by_hand(layout, remarks)
-  var book = parse(text, sold)
+  var book = parse(text, office_rules)
   expect book.notes.size == remarks.size
 
   vendor = Vendor.named(name) else Vendor.named("Ana") else panic("that's a name")
@@ -103,14 +143,14 @@ fn expect_row_is_added(layout: Layout, remarks: [Text], name: Str, remark: Str) 
     number: remarks.size + 1,
     recorded: 7,
     vendor,
-    content: :happened("sold", 3),
+    content: :happened("sold", 3, none),
     remark,
   }
 
   longer = with_note(text, note)
-  expect not reads_as(longer, sold, book)
+  expect not reads_as(longer, office_rules, book)
   book.add(note)
-  expect reads_as(longer, sold, book)
+  expect reads_as(longer, office_rules, book)
 }
 
 test "the old notes read the same once a row is added, however the file is laid out" (
@@ -143,6 +183,10 @@ test "so they do when remarks have quotes and line breaks" (layout: Layout) {
 
 test "a text that alters a note, or can't be read, doesn't read the same" {
   unfinished = header + first_row.trim_end()
-  expect reads_as(unfinished, sold, parse(unfinished, sold))
-  expect not reads_as(unfinished + each("x", "\"", ","), sold, parse(unfinished, sold))
+  expect reads_as(unfinished, office_rules, parse(unfinished, office_rules))
+  expect not reads_as(
+    unfinished + each("x", "\"", ","),
+    office_rules,
+    parse(unfinished, office_rules),
+  )
 }

@@ -5,7 +5,7 @@ import ./rules_parser
 
 fn office_with(plans: [Plan], entries: [Entry]) -> Office {
   read_rules = rules_parser.parse(model.rules_text(plans, :days))
-  book = notes_file.parse(model.notes_text(entries), read_rules.events)
+  book = notes_file.parse(model.notes_text(entries), read_rules)
   Office(read_rules, book.notes, model.origin + 100)
 }
 

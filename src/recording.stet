@@ -12,7 +12,7 @@ pub data Report { vendor: Text, is_new_vendor: Bool, event: Text, day: Day? }
 // Whether the note tells of what staff gave, and is filed under the vendor that they named.
 pub spec fn Request.is_met_by(self, note: Note, remark: Str) -> Bool {
   note.remark == remark and match self {
-    :event(report) => note.content == :happened(report.event, report.day else note.recorded)
+    :event(report) => note.content == :happened(report.event, report.day else note.recorded, none)
       and Vendor.named(report.vendor) is some(typed)
       and typed.key == note.vendor.key
     :withdrawal(wrong) => note.content == :withdraws(wrong)
@@ -49,7 +49,7 @@ fn content_of(report: Report, rules: Rules, today: Day) -> Content {
     fail Refused { message: "there's no event named \"{report.event}\". The rules have {names}" }
   }
 
-  :happened(report.event, report.day else today)
+  :happened(report.event, report.day else today, none)
 }
 
 // A misspelled name would file the note where it can't help its vendor, and a newcomer who shares a

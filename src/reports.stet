@@ -108,7 +108,8 @@ fn span_text(span: Span) -> Text {
 
 fn content_text(note: Note) -> Text {
   match note.content {
-    :happened(event, day) => "{event} on {date(day)}{lateness_text(note.recorded - day)}"
+    :happened(event, day, place) =>
+      "{notes.event_text(event, place)} on {date(day)}{lateness_text(note.recorded - day)}"
     :withdraws(number) => "note {number} was wrong"
   }
 }
