@@ -38,6 +38,8 @@ type Command =
 data Recording {
   on: time.Date?,    // the day that it happened, if that isn't today
   new_vendor: Bool,  // this is the first note about the vendor
+  at: Text?,         // the place, if the event starts the condition that has one
+  new_place: Bool,   // this is the first note that names the place
   remark: Text?,     // anything else to keep with the note
   dry_run: Bool,     // show what the note would change, and don't add it
 }
@@ -57,7 +59,7 @@ data Asking {
 }
 
 Options is cli.Cli { command as "COMMAND" }
-Recording is cli.Cli { on as "--on DATE" }
+Recording is cli.Cli { on as "--on DATE", at as "--at PLACE" }
 AskingAboutDay is cli.Cli { on as "--on DATE", known_on as "--known-on DATE" }
 Asking is cli.Cli { known_on as "--known-on DATE" }
 
@@ -209,6 +211,8 @@ fn run(options: Options) -> Text {
         is_new_vendor: given.new_vendor,
         event,
         day: given.on?.day_number(),
+        place: given.at,
+        is_new_place: given.new_place,
       }
 
       record(notes_source, rules, :event(report), given.remark else "", given.dry_run)

@@ -594,6 +594,41 @@ test "a place on another event is a mistake" with scenarios {
   })
 }
 
+test "record saves a place in the event's cell, as it was first spelled" with scenarios {
+  with_files(place_rules, restored_rows, () => {
+    expect run_command("record Bo spot_given --at ' STATION  steps'").stdout.lines()[0]
+      == "Note 14 about Bo, recorded on 2027-03-01: spot_given at station steps on 2027-03-01"
+    expect run_command("record Di spot_given --at 'Pier,  north' --new-place").exit_code == 0
+    expect (read_file("notes.csv") else "").lines()[14..] == [
+      "14,2027-03-01,Bo,spot_given at station steps,2027-03-01,,",
+      "15,2027-03-01,Di,\"spot_given at Pier, north\",2027-03-01,,",
+    ]
+  })
+}
+
+test "record refuses a place that's missing, out of place, unknown or not new" with scenarios {
+  (arguments, message) = each(
+    ("spot_given", "spot_given needs a place, so add --at PLACE"),
+    ("spot_given --new-place", "spot_given needs a place, so add --at PLACE"),
+    ("sold --at library", "sold doesn't take a place"),
+    ("sold --at ''", "sold doesn't take a place"),
+    ("sold --new-place", "sold doesn't take a place"),
+    ("spot_given --at '' --new-place", "the place's name is blank, or can't be printed"),
+    ("spot_given --at LIBRARY --new-place", "there's already a place named library"),
+    ("spot_given --at libary --new-place", "there's already a place named libary"),
+    (
+      "spot_given --at 'station step'",
+      "no note names the place station step. If that's spelled right, add --new-place",
+    ),
+  )
+  dry_run = each("", " --dry-run")
+  with_files(place_rules, restored_rows, () => {
+    saved = read_file("notes.csv")
+    expect run_command("record Bo {arguments}{dry_run}") == refused(message)
+    expect read_file("notes.csv") == saved
+  })
+}
+
 // The tests below compare what the commands print with the model, on generated rules and notes.
 fn with_office(plans: [Plan], entries: [Entry], scene: fn()) {
   scenarios.run(main, autostart: false, () => {

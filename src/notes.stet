@@ -48,6 +48,10 @@ pub fn event_text(event: Str, place: Place?) -> Text {
 
 pub data Note { number: Int, recorded: Day, vendor: Vendor, content: Content, remark: Text = "" }
 
+pub fn Note.place(self) -> Place? {
+  if @content is :happened(_, _, place) { place } else { none }
+}
+
 // Notes are only ever added, so a wrong one is withdrawn by a later one.
 pub type Notebook { pub readonly notes: List<Note> = [], withdrawn: Set<Int> = Set() }
   claim every number: Int {

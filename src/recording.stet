@@ -1,22 +1,37 @@
 // Turns what staff ask to record into the next note.
 import ./calendar { Day }
 import ./mistake { Refused }
-import ./notes { Content, Note, Notebook, Vendor }
+import ./notes { Content, Note, Notebook, Place, Vendor }
 import ./rules { Rules }
 
 pub type Request = event(Report) | withdrawal(number: Int)
 
 // With no `day`, it happened today.
-pub data Report { vendor: Text, is_new_vendor: Bool, event: Text, day: Day? }
+pub data Report {
+  vendor: Text,
+  is_new_vendor: Bool,
+  event: Text,
+  day: Day?,
+  place: Text?,
+  is_new_place: Bool,
+}
 
 // Whether the note tells of what staff gave, and is filed under the vendor that they named.
 pub spec fn Request.is_met_by(self, note: Note, remark: Str) -> Bool {
   note.remark == remark and match self {
-    :event(report) => note.content == :happened(report.event, report.day else note.recorded, none)
+    :event(report) => note.content is :happened(event, day, place)
+      and event == report.event
+      and day == (report.day else note.recorded)
+      and is_named(place, report.place)
       and Vendor.named(report.vendor) is some(typed)
       and typed.key == note.vendor.key
     :withdrawal(wrong) => note.content == :withdraws(wrong)
   }
+}
+
+spec fn is_named(place: Place?, given: Text?) -> Bool {
+  name = given else return place is none
+  Place.named(name) is some(typed) and place?.key == typed.key
 }
 
 pub fn record(
@@ -34,7 +49,7 @@ pub fn record(
   claim if succeeds { request.is_met_by(result, remark) }
 
   (vendor, content): (Vendor, Content) = match request {
-    :event(report) => (vendor_of(report, book), content_of(report, rules, today))
+    :event(report) => (vendor_of(report, book), content_of(report, book, rules, today))
     :withdrawal(wrong) => (book.note(wrong).vendor, :withdraws(wrong))
   }
 
@@ -43,13 +58,39 @@ pub fn record(
   note
 }
 
-fn content_of(report: Report, rules: Rules, today: Day) -> Content {
+fn content_of(report: Report, book: Notebook, rules: Rules, today: Day) -> Content {
   if not rules.events.has(report.event) {
     names = rules.events.keys().join(", ")
     fail Refused { message: "there's no event named \"{report.event}\". The rules have {names}" }
   }
 
-  :happened(report.event, report.day else today, none)
+  :happened(report.event, report.day else today, place_of(report, book, rules))
+}
+
+// A misspelled place would hide a clash, so staff have to say when a place is new.
+fn place_of(report: Report, book: Notebook, rules: Rules) -> Place? {
+  if not rules.takes_place(report.event) {
+    if report.place is none and not report.is_new_place { return none }
+
+    fail Refused { message: "{report.event} doesn't take a place" }
+  }
+
+  name = report.place
+    else fail Refused { message: "{report.event} needs a place, so add --at PLACE" }
+  typed = Place.named(name)
+    else fail Refused { message: "the place's name is blank, or can't be printed" }
+  known = book.notes.filter_map(note => note.place()).first_where(place => place.key == typed.key)
+  if known is none and not report.is_new_place {
+    fail Refused {
+      message: "no note names the place {typed.name}. If that's spelled right, add --new-place",
+    }
+  }
+
+  if known is some(place) and report.is_new_place {
+    fail Refused { message: "there's already a place named {place.name}" }
+  }
+
+  known else typed
 }
 
 // A misspelled name would file the note where it can't help its vendor, and a newcomer who shares a
