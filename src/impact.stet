@@ -57,8 +57,8 @@ fn changes_between(before: Timeline, after: Timeline, conditions: [Condition]) -
     if was.list != now.list {
       changes.push(Change {
         condition,
-        gained: days_only_in(now, was),
-        lost: days_only_in(was, now),
+        gained: days_only_in(now.spans(), was.spans()),
+        lost: days_only_in(was.spans(), now.spans()),
       })
     }
   }

@@ -1,5 +1,6 @@
 // The periods in which one condition held for one vendor.
 import ./calendar { Day, DayOrEnd }
+import ./difference { Span, includes }
 
 // What a condition can do on a day. A lapse is one way of ending.
 pub type Turn = starts | ends | lapses
@@ -56,6 +57,12 @@ pub fn Periods.has(self, day: Day) -> Bool {
   claim result == @covers(day)
 
   @on(day) is not none
+}
+
+pub fn Periods.spans(self) -> List<Span> {
+  claim every day: Int { includes(result, day) == @covers(day) }
+
+  @list.map(period => Span { from: period.from, until: period.until })
 }
 
 // Returns the days on which a period starts or ends.
