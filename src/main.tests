@@ -5,6 +5,7 @@ import server/scenarios {
 }
 import unicode
 import ./model { DayChoice, Entry, Plan, State, Steps, Who }
+import ./place_model { Case, Drawn }
 
 const example_rules: [u8] = embed "../example/rules.txt"
 const example_notes: [u8] = embed "../example/notes.csv"
@@ -629,6 +630,56 @@ test "record refuses a place that's missing, out of place, unknown or not new" w
   })
 }
 
+test "timeline lists each unbroken stay at a place, by first day and then place" with scenarios {
+  rows = """
+    1,2026-10-01,Eve,badge_issued,2026-10-01,,
+    2,2026-10-01,Eve,spot_given at market,2026-10-01,,
+    3,2026-10-05,Eve,spot_given,2026-10-05,,
+    4,2026-10-10,Eve,spot_given at library,2026-10-10,,
+    5,2026-10-10,Eve,spot_given at bridge,2026-10-10,,
+    6,2026-10-15,Eve,spot_given at library,2026-10-15,,
+    7,2026-11-10,Eve,spot_given,2026-11-10,,
+    8,2026-11-20,Eve,spot_given at market,2026-11-13,,
+    """
+  with_files(place_rules, rows, () => {
+    expect run_command("timeline Eve --known-on 2026-11-30") == printed("""
+      Eve, as known on 2026-11-30
+      condition       first day   last day    started by             ended by
+      badge           2026-10-01  no end      badge_issued (note 1)
+      agreed_absence  never
+      spot            2026-10-01  2026-10-28  spot_given (note 2)    lapse, 14 days from 2026-10-15
+      spot            2026-11-10  2026-11-26  spot_given (note 7)    lapse, 14 days from 2026-11-13
+
+      place    first day   last day
+      market   2026-10-01  2026-10-09
+      bridge   2026-10-10  2026-10-14
+      library  2026-10-10  2026-10-28
+      market   2026-11-13  2026-11-26
+      """)
+  })
+}
+
+test "a start that didn't apply moves nobody, even on the day of one that did" with scenarios {
+  lending_rules = """
+    event given, lent, badge_issued
+    condition badge
+      starts on badge_issued
+    condition spot
+      has a place
+      starts on given while badge
+      starts on lent
+    """
+  rows = """
+    1,2026-10-01,Eve,lent at market,2026-10-01,,
+    2,2026-10-01,Eve,given at bridge,2026-10-01,,
+    3,2026-10-05,Eve,given at library,2026-10-05,,
+    """
+  with_files(lending_rules, rows, () => {
+    expect lines_of("timeline Eve")[4..]
+      == ["", "place first day last day", "market 2026-10-01 no end"]
+  })
+}
+
 // The tests below compare what the commands print with the model, on generated rules and notes.
 fn with_office(plans: [Plan], entries: [Entry], scene: fn()) {
   scenarios.run(main, autostart: false, () => {
@@ -782,4 +833,29 @@ test "so do record and withdraw, with or without a dry run" (drawn: [Plan; 4], s
       expect changes_shown(arguments) == expected
     },
   )
+}
+
+fn with_case(office: Case, scene: fn()) {
+  scenarios.run(main, autostart: false, () => {
+    write_file("rules.txt", office.rules_text())
+    write_file("notes.csv", model.notes_text(office.entries))
+    scene()
+  })
+}
+
+test "timeline adds the model's places, and is otherwise as it would be without them" (drawn: Drawn)
+    with scenarios {
+  office = drawn.made_valid()
+  with_case(office, () => {
+    known = Who.all.filter(who => office.entries.any(entry => entry.who == who))
+    answers = known.map(who => lines_of("timeline {who.name}"))
+    write_file("rules.txt", model.rules_text(office.plans, :days))
+    write_file("notes.csv", model.notes_text(model.entries(drawn.steps)))
+    for at, who in known {
+      var expected = lines_of("timeline {who.name}")
+      rows = office.stay_rows(who)
+      if not rows.is_empty() { expected += ["", "place first day last day"] + rows }
+      expect answers[at] == expected
+    }
+  })
 }

@@ -14,7 +14,7 @@ fn year_of(february: Int) -> List<Int> { [31, february, 31, 30, 31, 30, 31, 31, 
 // A generated case chooses among a few lapses and days, so that they often meet. The scale says
 // whether those are a few days, or months and years that begin around the ends of months.
 pub table Scale | day_count: Int {
-  days          | 40
+  days          | 50
   months        | 850
 }
 
@@ -228,7 +228,7 @@ fn states_of(
   states
 }
 
-fn fires(line: Line, day: Int, dated: Set<(Kind, Int)>, above: [List<State>]) -> Bool {
+pub fn fires(line: Line, day: Int, dated: Set<(Kind, Int)>, above: [List<State>]) -> Bool {
   happens = match line.when {
     :event(kind) => dated.has((kind, day))
     :change(slot, :starts) => above[slot][day] is :held and above[slot].get(day - 1) != :held
@@ -243,17 +243,18 @@ fn fires(line: Line, day: Int, dated: Set<(Kind, Int)>, above: [List<State>]) ->
   }
 }
 
-pub type Who = ana | bo
+pub type Who = ana | bo | cy
+pub type Spot = bridge | market | pier
 pub type Pick = Int where 0 <= it < 8
 pub type Says = tells(Happening) | withdraws(number: Int)
 
 // A note. It's numbered by its place in a list, from 1.
-pub data Entry { who: Who, recorded: Int, says: Says }
+pub data Entry { who: Who, recorded: Int, says: Says, spot: Spot? = none }
 
 // A step adds a note after some days. If it names an earlier note that can be withdrawn, it does
 // that instead.
 pub data Step { who: Who, happening: Happening, wait: Slot, withdrawing: Pick? }
-pub type Steps = [Step; 10]
+pub type Steps = [Step; 15]
 
 pub fn entries(steps: [Step]) -> List<Entry> {
   var made = List<Entry>(), recorded = 0
@@ -269,7 +270,7 @@ pub fn entries(steps: [Step]) -> List<Entry> {
   made
 }
 
-fn stands(all: [Entry], at: Int) -> Bool {
+pub fn stands(all: [Entry], at: Int) -> Bool {
   all[at].says is :tells(_) and not all.any(entry => entry.says == :withdraws(at + 1))
 }
 
@@ -284,13 +285,15 @@ pub fn happenings_of(who: Who, all: [Entry]) -> List<Happening> {
   found
 }
 
-// Every other note has its vendor's name in capitals.
+// Every other note has its vendor's name in capitals, and every third its place.
 pub fn notes_text(all: [Entry]) -> Text {
   var text = "note,recorded,vendor,event,happened,withdraws,remark\n"
   for at, entry in all {
     name = if at % 2 == 0 { Text(entry.who.name) } else { entry.who.name.upper_ascii() }
+    var place = if entry.spot is some(spot) { " at {spot.name}" } else { "" }
+    if at % 3 == 1 { place = place.upper_ascii().replace(" AT ", " at ") }
     says = match entry.says {
-      :tells(happening) => "{happening.kind.name},{date(happening.day)},"
+      :tells(happening) => "{happening.kind.name}{place},{date(happening.day)},"
       :withdraws(number) => ",,{number}"
     }
 

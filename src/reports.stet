@@ -7,6 +7,7 @@ import ./look_alikes
 import ./notes { Note, Vendor }
 import ./office { Holding, Office, Standing }
 import ./periods { Cause, Period }
+import ./places { Stay }
 import ./rules { Condition }
 import ./signals
 import ./timeline { periods_of }
@@ -35,7 +36,18 @@ pub fn timeline_of(office: Office, vendor: Vendor) -> Text {
     }
   }
 
-  "{vendor.name}, as known on {date(office.today)}\n{unicode.format_table(rows, [])}"
+  heading = "{vendor.name}, as known on {date(office.today)}"
+  stays = places.of_vendor(office.rules, office.notes, vendor)
+  "{heading}\n{unicode.format_table(rows, [])}{stays_text(stays)}"
+}
+
+fn stays_text(stays: [Stay]) -> Text {
+  if stays.is_empty() { return "" }
+
+  var rows: List<List<Text>> = [["place", "first day", "last day"]]
+  for stay in stays { rows.push([stay.place.name] + span_cells(stay.span)) }
+
+  "\n{unicode.format_table(rows, [])}"
 }
 
 pub fn status(office: Office, standings: [Standing], day: Day) -> Text {
@@ -131,6 +143,8 @@ fn period_cells(period: Period, condition: Condition, today: Day) -> List<Text> 
 
   ["{date(period.from)}", last_day_text(period.until), cause_text(period.started_by), ending]
 }
+
+fn span_cells(span: Span) -> List<Text> { ["{date(span.from)}", last_day_text(span.until)] }
 
 fn last_day_text(until: DayOrEnd) -> Text {
   if until == calendar.end { "no end" } else { "{date(until - 1)}" }

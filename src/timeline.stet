@@ -153,7 +153,7 @@ fn add_days(edit days: Map<Day, Cause>, clause: Clause, events: [Event], earlier
   }
 }
 
-fn allows(guard: Guard?, day: Day, earlier: Timeline) -> Bool {
+pub fn allows(guard: Guard?, day: Day, earlier: Timeline) -> Bool {
   needed = guard else return true
   periods_of(earlier, needed.condition).has(day) == needed.must_hold
 }

@@ -1,0 +1,96 @@
+// Adds places to the model, one day at a time. It too shares no code with the program.
+import ./model { Entry, Kind, Plan, Scale, Slot, Spot, Steps, Who }
+
+pub data Drawn { plans: [Plan; 4], placed: Slot, steps: Steps, spots: [Spot?; 15] }
+
+// The condition at `placed` has a place.
+pub data Case { plans: List<Plan>, placed: Slot, entries: List<Entry> }
+
+pub fn Drawn.made_valid(self) -> Case {
+  var made = Case {
+    plans: model.made_valid(@plans),
+    placed: @placed,
+    entries: model.entries(@steps),
+  }
+
+  for at in 0..made.entries.size {
+    if made.entries[at].says is :tells(event) and made.takes_spot(event.kind) {
+      made.entries[at].spot = @spots[at]
+    }
+  }
+
+  made
+}
+
+pub fn Case.takes_spot(self, kind: Kind) -> Bool {
+  @plans[@placed].lines.any(line => line.verb is :starts and line.when == :event(kind))
+}
+
+pub fn Case.rules_text(self) -> Text {
+  heading = "condition c{@placed}\n"
+  model.rules_text(@plans, :days).replace(heading, "{heading}has a place\n")
+}
+
+pub fn Case.known_on(self, day: Int) -> Case {
+  Case { ..self, entries: @entries.filter(entry => entry.recorded <= day) }
+}
+
+// For each day, the vendor's places, or none if they don't hold the condition.
+fn Case.spots_of(self, who: Who) -> List<List<Spot>?> {
+  happenings = model.happenings_of(who, @entries)
+  states = model.timeline(@plans, happenings, :days)
+  var days = List<List<Spot>?>(), spots = List<Spot>()
+  for day, state in states[@placed] {
+    var named = List<Spot>()
+    for at, entry in @entries {
+      if entry.who != who or not model.stands(@entries, at) { continue }
+      (:tells(event), some(spot)) = (entry.says, entry.spot) else continue
+      alone = Set.of([(event.kind, Int(event.day))])
+      applies = @plans[@placed].lines.any(line => {
+        line.verb is :starts
+          and line.when is :event(_)
+          and model.fires(line, day, alone, states[..@placed])
+      })
+
+      if applies { named.push(spot) }
+    }
+
+    if not named.is_empty() { spots = named }
+    if state is not :held { spots.clear() }
+    days.push(if state is :held { spots } else { none })
+  }
+
+  days
+}
+
+// For each day, whether the vendor has this place.
+pub fn Case.has(self, who: Who, spot: Spot) -> List<Bool> {
+  @spots_of(who).map(spots => spots is some(held) and held.has(spot))
+}
+
+// Every lapse is over before the model's last day, so a run that reaches it has no `last`.
+pub data Run { first: Int, last: Int? }
+
+// Returns the run of marked days that begins on `first`, if one does.
+pub fn run_from(first: Int, marked: [Bool]) -> Run? {
+  if not marked[first] or marked.get(first - 1) == true { return none }
+
+  Run { first, last: marked[first..].find(false).map(length => first + length - 1) }
+}
+
+pub fn Run.cells(self) -> Text {
+  "{model.date(@first)} {if @last is some(day) { model.date(day) } else { "no end" }}"
+}
+
+// Returns the rows of the table of places in the vendor's timeline.
+pub fn Case.stay_rows(self, who: Who) -> List<Text> {
+  marked = Spot.all.map(spot => @has(who, spot))
+  var rows = List<Text>()
+  for day in 0..Scale.days.day_count {
+    for at, spot in Spot.all {
+      if run_from(day, marked[at]) is some(run) { rows.push("{spot.name} {run.cells()}") }
+    }
+  }
+
+  rows
+}
