@@ -30,6 +30,7 @@ type Command =
   | check  // look for mistakes in the rules and the notes
   | timeline(vendor: Text, Asking)  // list a vendor's periods, and why each started and ended
   | status(vendor: Text?, AskingAboutDay)  // say what held on a day, for one vendor or for all
+  | places(AskingAboutDay)  // say who had each place on a day
   | notes(vendor: Text, Asking)  // list the notes about a vendor
   | effect(note: Int)  // show how a note changed the timeline when it was recorded
   | record(vendor: Text, event: Text, Recording)  // add a note, and show what it changes
@@ -90,6 +91,14 @@ fn open_office(notes_source: Source, rules: Rules, known_on: time.Date?) -> Offi
   if known_on is some(day) { return Office(rules, book.notes, day.day_number()) }
 
   office_today(book, rules)
+}
+
+fn open_office_with_places(notes_source: Source, rules: Rules, known_on: time.Date?) -> Office {
+  if rules.placed() is none {
+    fail Refused { message: "no condition in the rules has a place" }
+  }
+
+  open_office(notes_source, rules, known_on)
 }
 
 fn office_today(book: Notebook, rules: Rules) -> Office {
@@ -194,6 +203,10 @@ fn run(options: Options) -> Text {
       }
 
       reports.status(office, standings, day)
+    }
+    :places(asking) => {
+      office = open_office_with_places(notes_source, rules, asking.known_on)
+      reports.places_on(office, asking.on?.day_number() else office.today)
     }
     :notes(name, asking) => {
       office = open_office(notes_source, rules, asking.known_on)

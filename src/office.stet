@@ -1,7 +1,8 @@
 // What the office knew at the end of one day. Every answer is worked out from this alone.
 import ./calendar { Day }
 import ./noted
-import ./notes { Note, Vendor }
+import ./notes { Note, Place, Vendor }
+import ./places
 import ./rules { Rules }
 import ./timeline { Timeline, periods_of }
 
@@ -97,4 +98,36 @@ fn Office.standing_from(self, vendor: Vendor, vendor_notes: [Note], day: Day) ->
   })
 
   Standing { vendor, holdings }
+}
+
+// Who had each place on one day, and who held the condition with no place. All are in order of
+// name.
+pub data Occupancy { places: List<Holders>, without_place: List<Vendor> }
+pub data Holders { place: Place, vendors: List<Vendor> }
+
+pub fn Office.occupancy(self, day: Day) -> Occupancy {
+  stays = places.of_all(@rules, @notes).filter(stay => stay.span.from <= day < stay.span.until)
+  by_place = stays.group_by(stay => stay.place.key)
+  listed = @named_places().map(place => Holders {
+    place,
+    vendors: (by_place.get(place.key) else []).map(stay => stay.vendor).sorted_by(each => each.key),
+  })
+
+  with_place = Set.of(stays.map(stay => stay.vendor.key))
+  without_place = @holders_of_placed(day).filter(vendor => not with_place.has(vendor.key))
+  Occupancy { places: listed, without_place }
+}
+
+// Returns each place in a note that hasn't been withdrawn.
+fn Office.named_places(self) -> List<Place> {
+  var named = notes.events(@notes).filter_map(event => event.place).sorted_by(place => place.key)
+  named.dedup_by(place => place.key)
+  named
+}
+
+// Returns the vendors who hold the condition that has a place.
+fn Office.holders_of_placed(self, day: Day) -> List<Vendor> {
+  at = @rules.conditions.find_where(condition => condition.name == @rules.placed_name)
+    else return []
+  @standings(day).filter(standing => standing.holdings[at].holds).map(standing => standing.vendor)
 }

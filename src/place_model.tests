@@ -94,3 +94,24 @@ pub fn Case.stay_rows(self, who: Who) -> List<Text> {
 
   rows
 }
+
+// Returns the rows that `places` gives for this day.
+pub fn Case.holder_rows(self, day: Int) -> List<Text> {
+  var rows = List<Text>()
+  for spot in Spot.all {
+    is_named = any at in 0..@entries.size {
+      @entries[at].spot == spot and model.stands(@entries, at)
+    }
+
+    names = Who.all.filter(who => @has(who, spot)[day]).map(who => who.name)
+    held_by = if names.is_empty() { Text("nobody") } else { names.join(", ") }
+    if is_named {
+      rows.push("{spot.name} {held_by}{if names.size > 1 { " (clash)" } else { "" }}")
+    }
+  }
+
+  unplaced = Who.all.filter(who => @spots_of(who)[day] is some([])).map(who => who.name)
+  if not unplaced.is_empty() { rows.push("(no place) {unplaced.join(", ")}") }
+
+  rows
+}

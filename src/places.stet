@@ -16,6 +16,16 @@ pub fn of_vendor(rules: Rules, all: [Note], vendor: Vendor) -> List<Stay> {
   from_events(rules, notes.events(notes.about(all, vendor)), vendor)
 }
 
+// Returns every vendor's unbroken stays, with each vendor as their first note spells them.
+pub fn of_all(rules: Rules, all: [Note]) -> List<Stay> {
+  var stays = List<Stay>()
+  for _, own in all.group_by(note => note.vendor.key) {
+    stays.append(of_vendor(rules, own, own[0].vendor))
+  }
+
+  stays
+}
+
 fn from_events(rules: Rules, events: [Event], vendor: Vendor) -> List<Stay> {
   condition = rules.placed() else return []
   derived = timeline.derive(rules, events)

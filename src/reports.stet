@@ -68,6 +68,30 @@ table holding_text(holding: Holding) -> Text {
   Holding { holds: false, as_known_then: false } => "no"
 }
 
+pub fn places_on(office: Office, day: Day) -> Text {
+  occupancy = office.occupancy(day)
+  var rows: List<List<Text>> = [["place", "held by"]]
+  for holders in occupancy.places {
+    rows.push([holders.place.name, holders_text(holders.vendors)])
+  }
+
+  if not occupancy.without_place.is_empty() {
+    rows.push(["(no place)", names_text(occupancy.without_place)])
+  }
+
+  "Places on {date(day)}, as known on {date(office.today)}\n{unicode.format_table(rows, [])}"
+}
+
+fn holders_text(vendors: [Vendor]) -> Text {
+  match vendors {
+    [] => "nobody"
+    [only] => only.name
+    else => "{names_text(vendors)} (CLASH)"
+  }
+}
+
+fn names_text(vendors: [Vendor]) -> Text { vendors.map(vendor => vendor.name).join(", ") }
+
 pub fn notes_about(office: Office, vendor: Vendor) -> Text {
   listed = notes.about(office.notes, vendor)
   withdrawn = notes.withdrawn_numbers(listed)
