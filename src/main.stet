@@ -31,6 +31,7 @@ type Command =
   | timeline(vendor: Text, Asking)  // list a vendor's periods, and why each started and ended
   | status(vendor: Text?, AskingAboutDay)  // say what held on a day, for one vendor or for all
   | places(AskingAboutDay)  // say who had each place on a day
+  | clashes(Asking)  // list the days on which two vendors have one place
   | notes(vendor: Text, Asking)  // list the notes about a vendor
   | effect(note: Int)  // show how a note changed the timeline when it was recorded
   | record(vendor: Text, event: Text, Recording)  // add a note, and show what it changes
@@ -208,6 +209,8 @@ fn run(options: Options) -> Text {
       office = open_office_with_places(notes_source, rules, asking.known_on)
       reports.places_on(office, asking.on?.day_number() else office.today)
     }
+    :clashes(asking) =>
+      reports.clashes_in(open_office_with_places(notes_source, rules, asking.known_on))
     :notes(name, asking) => {
       office = open_office(notes_source, rules, asking.known_on)
       reports.notes_about(office, find_vendor(office, name))

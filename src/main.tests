@@ -715,7 +715,46 @@ test "places and vendors sort whatever their case, and are spelled as first note
 
 test "asking about places is refused if no condition has one" with scenarios {
   with_files(bar_rules, "", () => {
-    expect run_command("places") == refused("no condition in the rules has a place")
+    expect run_command(each("places", "clashes"))
+      == refused("no condition in the rules has a place")
+  })
+}
+
+test "clashes lists a clash once the note that caused it is known" with scenarios {
+  with_files(place_rules, restored_rows, () => {
+    expect run_command("clashes --known-on 2026-11-26")
+      == printed("Clashes, as known on 2026-11-26\nNone.")
+    expect run_command("clashes --known-on 2026-11-30") == printed("""
+      Clashes, as known on 2026-11-30
+      place          vendors  first day   last day
+      station steps  Ana, Cy  2026-11-16  2026-11-29
+      """)
+    expect lines_of("clashes")[2..] == ["station steps ana, cy 2026-11-16 2026-11-27"]
+  })
+}
+
+test "clashes gives each run for each pair, even if it's still to come" with scenarios {
+  rows = """
+    1,2026-10-01,Fay,badge_issued,2026-10-01,,
+    2,2026-10-01,Eve,badge_issued,2026-10-01,,
+    3,2026-10-01,Gus,badge_issued,2026-10-01,,
+    4,2026-10-01,Fay,spot_given at market,2026-10-01,,
+    5,2026-10-02,Hal,spot_given at market,2026-10-02,,
+    6,2026-10-05,Eve,spot_given at market,2026-10-05,,
+    7,2026-10-08,Eve,spot_given_up,2026-10-08,,
+    8,2026-10-08,Gus,spot_given at market,2026-10-08,,
+    9,2026-10-12,Eve,spot_given at market,2026-10-12,,
+    10,2026-10-20,Gus,barred,2026-10-09,,
+    """
+  with_files(place_rules, rows, () => {
+    expect run_command("clashes --known-on 2026-10-15") == printed("""
+      Clashes, as known on 2026-10-15
+      place   vendors   first day   last day
+      market  Eve, Fay  2026-10-05  2026-10-07
+      market  Fay, Gus  2026-10-08  2026-10-14
+      market  Eve, Fay  2026-10-12  2026-10-14
+      market  Eve, Gus  2026-10-12  2026-10-21
+      """)
   })
 }
 
@@ -907,6 +946,19 @@ test "places gives the model's holders, as known on any date" (drawn: Drawn, kno
     () => for day in 0..30 by 3 {
       expect lines_of("places --on {model.date(day)} --known-on {model.date(known_on)}")[2..]
         == office.known_on(known_on).holder_rows(day)
+    },
+  )
+}
+
+test "clashes gives the model's runs, as known on any date" (drawn: Drawn, known_on: DayChoice)
+    with scenarios {
+  office = drawn.made_valid()
+  with_case(
+    office,
+    () => for day in [Int(known_on), 100] {
+      rows = office.known_on(day).clash_rows()
+      expect lines_of("clashes --known-on {model.date(day)}")[1..]
+        == if rows.is_empty() { ["none."] } else { ["place vendors first day last day"] + rows }
     },
   )
 }

@@ -1,5 +1,6 @@
 // What the office knew at the end of one day. Every answer is worked out from this alone.
 import ./calendar { Day }
+import ./clashes { Clash }
 import ./noted
 import ./notes { Note, Place, Vendor }
 import ./places
@@ -99,6 +100,8 @@ fn Office.standing_from(self, vendor: Vendor, vendor_notes: [Note], day: Day) ->
 
   Standing { vendor, holdings }
 }
+
+pub fn Office.clashes(self) -> List<Clash> { clashes.among(places.of_all(@rules, @notes)) }
 
 // Who had each place on one day, and who held the condition with no place. All are in order of
 // name.

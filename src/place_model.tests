@@ -71,11 +71,18 @@ pub fn Case.has(self, who: Who, spot: Spot) -> List<Bool> {
 // Every lapse is over before the model's last day, so a run that reaches it has no `last`.
 pub data Run { first: Int, last: Int? }
 
-// Returns the run of marked days that begins on `first`, if one does.
-pub fn run_from(first: Int, marked: [Bool]) -> Run? {
-  if not marked[first] or marked.get(first - 1) == true { return none }
+// Returns each label's runs of marked days, by first day and then in the order of the labels.
+fn runs_of(labeled: [(Text, List<Bool>)]) -> List<(Text, Run)> {
+  var runs = List<(Text, Run)>()
+  for first in 0..Scale.days.day_count {
+    for (label, marked) in labeled {
+      if not marked[first] or marked.get(first - 1) == true { continue }
+      last = marked[first..].find(false).map(length => first + length - 1)
+      runs.push((label, Run { first, last }))
+    }
+  }
 
-  Run { first, last: marked[first..].find(false).map(length => first + length - 1) }
+  runs
 }
 
 pub fn Run.cells(self) -> Text {
@@ -84,15 +91,8 @@ pub fn Run.cells(self) -> Text {
 
 // Returns the rows of the table of places in the vendor's timeline.
 pub fn Case.stay_rows(self, who: Who) -> List<Text> {
-  marked = Spot.all.map(spot => @has(who, spot))
-  var rows = List<Text>()
-  for day in 0..Scale.days.day_count {
-    for at, spot in Spot.all {
-      if run_from(day, marked[at]) is some(run) { rows.push("{spot.name} {run.cells()}") }
-    }
-  }
-
-  rows
+  runs_of(Spot.all.map(spot => (Text(spot.name), @has(who, spot))))
+    .map(((label, run)) => "{label} {run.cells()}")
 }
 
 // Returns the rows that `places` gives for this day.
@@ -114,4 +114,20 @@ pub fn Case.holder_rows(self, day: Int) -> List<Text> {
   if not unplaced.is_empty() { rows.push("(no place) {unplaced.join(", ")}") }
 
   rows
+}
+
+fn both(a: [Bool], b: [Bool]) -> List<Bool> { List.filled_by(a.size, day => a[day] and b[day]) }
+
+const pairs: List<(Who, Who)> = [(:ana, :bo), (:ana, :cy), (:bo, :cy)]
+
+// Returns the rows that `clashes` gives.
+pub fn Case.clash_rows(self) -> List<Text> {
+  var shared = List<(Text, List<Bool>)>()
+  for spot in Spot.all {
+    for (a, b) in pairs {
+      shared.push(("{spot.name} {a.name}, {b.name}", both(@has(a, spot), @has(b, spot))))
+    }
+  }
+
+  runs_of(shared).map(((label, run)) => "{label} {run.cells()}")
 }

@@ -92,6 +92,17 @@ fn holders_text(vendors: [Vendor]) -> Text {
 
 fn names_text(vendors: [Vendor]) -> Text { vendors.map(vendor => vendor.name).join(", ") }
 
+pub fn clashes_in(office: Office) -> Text {
+  found = office.clashes()
+  var rows: List<List<Text>> = [["place", "vendors", "first day", "last day"]]
+  for clash in found {
+    rows.push([clash.place.name, names_text([clash.first, clash.second])] + span_cells(clash.span))
+  }
+
+  listing = if found.is_empty() { Text("None.\n") } else { unicode.format_table(rows, []) }
+  "Clashes, as known on {date(office.today)}\n{listing}"
+}
+
 pub fn notes_about(office: Office, vendor: Vendor) -> Text {
   listed = notes.about(office.notes, vendor)
   withdrawn = notes.withdrawn_numbers(listed)
