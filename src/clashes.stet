@@ -6,8 +6,17 @@ import ./places { Stay }
 // `first` comes before `second` by name.
 pub data Clash { place: Place, first: Vendor, second: Vendor, span: Span }
 
+pub fn Clash.other_than(self, vendor: Vendor) -> Vendor {
+  if @first.key == vendor.key { @second } else { @first }
+}
+
 // Returns a clash for each two stays that overlap. If the stays are unbroken runs, so are these.
 pub fn among(stays: [Stay]) -> List<Clash> { in_order(caused_by(stays, stays)) }
+
+// Returns the same for each stay of `own` with each of `others`.
+pub fn between(own: [Stay], others: [Stay]) -> List<Clash> {
+  in_order(caused_by(own, others) + caused_by(others, own))
+}
 
 fn in_order(take found: List<Clash>) -> List<Clash> {
   found.sorted_by(clash => (clash.span.from, clash.place.key, clash.first.key, clash.second.key))

@@ -1,14 +1,27 @@
 // How one note changed its vendor's timeline when it was recorded.
 import ./calendar { Day }
+import ./clashes { Clash }
 import ./difference { Span, days_only_in, includes }
 import ./noted
 import ./notes { Note, Notebook, Refusal, Vendor }
+import ./places { Stay }
 import ./rules { Condition, Rules }
 import ./timeline { Timeline, periods_of }
 
 // There's a change for each condition whose periods differ, even if only in their reasons.
-pub data Impact { note: Note, before: Timeline, after: Timeline, changes: List<Change> }
+pub data Impact {
+  note: Note,
+  before: Timeline,
+  after: Timeline,
+  changes: List<Change>,
+  moves: Moves?,
+}
+
 pub data Change { condition: Condition, gained: List<Span>, lost: List<Span> }
+
+// The days that the vendor gains and loses at each place, and the clashes that come and go with
+// them.
+pub data Moves { gained: List<Stay>, lost: List<Stay>, caused: List<Clash>, cleared: List<Clash> }
 
 pub spec fn shows_gain(changes: [Change], name: Str, day: Day) -> Bool {
   any change in changes {
@@ -44,7 +57,20 @@ pub fn of_note(rules: Rules, book: Notebook, number: Int) -> Impact fails Refusa
   before = timeline.of_vendor(rules, book.notes[..number - 1], note.vendor)
   after = timeline.of_vendor(rules, book.notes[..number], note.vendor)
   changes = changes_between(before, after, rules.conditions)
-  Impact { note, before, after, changes }
+  moves = moves_between(rules, book.notes[..number - 1], book.notes[..number], note.vendor)
+  Impact { note, before, after, changes, moves }
+}
+
+// `before` and `after` only differ in notes about this vendor. It's none if their places are the
+// same.
+fn moves_between(rules: Rules, before: [Note], after: [Note], vendor: Vendor) -> Moves? {
+  (was, now) = (places.of_vendor(rules, before, vendor), places.of_vendor(rules, after, vendor))
+  (gained, lost) = (places.only_in(now, was), places.only_in(was, now))
+  if gained.is_empty() and lost.is_empty() { return none }
+
+  others = places.of_all(rules, after.filter(note => note.vendor.key != vendor.key))
+  (caused, cleared) = (clashes.between(gained, others), clashes.between(lost, others))
+  Moves { gained, lost, caused, cleared }
 }
 
 fn changes_between(before: Timeline, after: Timeline, conditions: [Condition]) -> List<Change> {

@@ -758,6 +758,80 @@ test "clashes gives each run for each pair, even if it's still to come" with sce
   })
 }
 
+test "effect warns of the clash that a late note causes" with scenarios {
+  with_files(place_rules, restored_rows, () => {
+    expect run_command("effect 12") == printed("""
+      Note 12 about Ana, recorded on 2026-11-27: absence_agreed on 2026-11-04 (23 days late)
+
+      agreed_absence
+        gains 2026-11-04 to 2026-11-24 (21 days)
+             first day   last day    started by                ended by
+        now  2026-11-04  2026-11-24  absence_agreed (note 12)  came_back (note 11)
+
+      spot
+        gains 2026-11-15 to 2026-12-05 (21 days)
+             first day   last day    started by           ended by
+        was  2026-11-01  2026-11-14  spot_given (note 2)  lapse, 14 days from 2026-11-01
+        now  2026-11-01  2026-12-05  spot_given (note 2)  lapse, 14 days from 2026-11-01 plus 21 paused days (to come)
+
+      places
+        gains station steps, 2026-11-15 to 2026-12-05 (21 days)
+        CLASH with Cy at station steps, 2026-11-16 to 2026-11-29 (14 days)
+      """)
+  })
+}
+
+test "effect shows a move, and the days of a clash that it clears" with scenarios {
+  with_files(place_rules, restored_rows, () => {
+    expect run_command("effect 13") == printed("""
+      Note 13 about Cy, recorded on 2026-12-01: spot_given at library on 2026-11-28 (3 days late)
+
+      spot
+        gains 2026-11-30 to 2026-12-11 (12 days)
+             first day   last day    started by           ended by
+        was  2026-11-16  2026-11-29  spot_given (note 6)  lapse, 14 days from 2026-11-16
+        now  2026-11-16  2026-12-11  spot_given (note 6)  lapse, 14 days from 2026-11-28 (to come)
+
+      places
+        gains library, 2026-11-28 to 2026-12-11 (14 days)
+        LOSES station steps, 2026-11-28 to 2026-11-29 (2 days)
+        no clash now with Ana at station steps, 2026-11-28 to 2026-11-29 (2 days)
+      """)
+  })
+}
+
+test "noting a start again on its own day names the spot, and changes nothing else" with scenarios {
+  naming = "record Di spot_given --on 2026-11-16 --at library"
+  effect = """
+    Note 14 about Di, recorded on 2027-03-01: spot_given at library on 2026-11-16 (105 days late)
+
+    places
+      gains library, 2026-11-16 to 2026-11-29 (14 days)
+      CLASH with Cy at library, 2026-11-28 to 2026-11-29 (2 days)
+    """
+  with_files(place_rules, restored_rows, () => {
+    expect run_command("{naming} --dry-run")
+      == printed("{effect}\n\nThis was a dry run, so nothing was recorded.")
+    expect run_command(naming) == printed(effect)
+    expect run_command(naming).stdout.ends_with("\nIt changes nothing in the timeline.\n")
+  })
+}
+
+table Giving     | arguments: Str {
+  pier_to_bo     | "record Bo spot_given --at pier --new-place"
+  pier_to_di     | "record Di spot_given --at Pier --new-place"
+  library_to_ana | "record Ana spot_given --at library"
+  library_to_cy  | "record Cy spot_given --at library"
+  listing        | "clashes"
+}
+
+test "when two people give out a place at once, the later is told of the earlier" (
+  first: Giving,
+  second: Giving,
+) with scenarios {
+  with_files(place_rules, restored_rows, () => check_concurrent(first.arguments, second.arguments))
+}
+
 // The tests below compare what the commands print with the model, on generated rules and notes.
 fn with_office(plans: [Plan], entries: [Entry], scene: fn()) {
   scenarios.run(main, autostart: false, () => {
@@ -887,6 +961,15 @@ test "effect shows just the days that the model gains and loses" (drawn: [Plan; 
   )
 }
 
+// Returns the command that records this note, apart from any place.
+fn arguments_for(entry: Entry, earlier: [Entry]) -> Text {
+  flag = if earlier.any(each => each.who == entry.who) { "" } else { " --new-vendor" }
+  match entry.says {
+    :tells(event) => "record {entry.who.name} {event.kind.name} --on {model.date(event.day)}{flag}"
+    :withdraws(number) => "withdraw {number}"
+  }
+}
+
 test "so do record and withdraw, with or without a dry run" (drawn: [Plan; 4], steps: Steps)
     with scenarios {
   (plans, entries) = (model.made_valid(drawn), model.entries(steps))
@@ -894,18 +977,7 @@ test "so do record and withdraw, with or without a dry run" (drawn: [Plan; 4], s
     plans,
     [],
     () => for at, entry in entries {
-      flag = if entries[..at].any(earlier => earlier.who == entry.who) {
-        ""
-      } else {
-        " --new-vendor"
-      }
-
-      arguments = match entry.says {
-        :tells(event) =>
-          "record {entry.who.name} {event.kind.name} --on {model.date(event.day)}{flag}"
-        :withdraws(number) => "withdraw {number}"
-      }
-
+      arguments = arguments_for(entry, entries[..at])
       expected = changes_expected(plans, entries[..at + 1])
       expect changes_shown("{arguments} --dry-run") == expected
       expect changes_shown(arguments) == expected
@@ -959,6 +1031,47 @@ test "clashes gives the model's runs, as known on any date" (drawn: Drawn, known
       rows = office.known_on(day).clash_rows()
       expect lines_of("clashes --known-on {model.date(day)}")[1..]
         == if rows.is_empty() { ["none."] } else { ["place vendors first day last day"] + rows }
+    },
+  )
+}
+
+fn expect_places_block(arguments: Str, expected: [Text]) {
+  lines = lines_of(arguments)
+  if expected.is_empty() {
+    expect not lines.has("places")
+  } else {
+    expect lines.last_items(expected.size + 2) == ["", "places"] + expected
+    expect not lines.has("it changes nothing in the timeline.")
+  }
+}
+
+test "effect ends with the places and clashes that the model's note changes" (drawn: Drawn)
+    with scenarios {
+  office = drawn.made_valid()
+  with_case(
+    office,
+    () => for number in 1..=office.entries.size {
+      expect_places_block("effect {number}", office.effect_lines(number))
+    },
+  )
+}
+
+test "so do record and withdraw" (drawn: Drawn) with scenarios {
+  office = drawn.made_valid()
+  with_case(
+    Case { ..office, entries: [] },
+    () => for at, entry in office.entries {
+      var arguments = arguments_for(entry, office.entries[..at])
+      if entry.spot is some(spot) {
+        arguments += " --at {spot.name}"
+        if office.entries[..at].all(earlier => earlier.spot != spot) { arguments += " --new-place" }
+      } else if entry.says is :tells(event) and office.takes_spot(event.kind) {
+        // Only a row that's written by hand can leave out the place.
+        write_file("notes.csv", model.notes_text(office.entries[..at + 1]))
+        continue
+      }
+
+      expect_places_block(arguments, office.effect_lines(at + 1))
     },
   )
 }

@@ -131,3 +131,31 @@ pub fn Case.clash_rows(self) -> List<Text> {
 
   runs_of(shared).map(((label, run)) => "{label} {run.cells()}")
 }
+
+fn only_first(a: [Bool], b: [Bool]) -> List<Bool> { both(a, b.map(is_marked => not is_marked)) }
+
+fn Run.words(self) -> Text {
+  last = @last else return "every day from {model.date(@first)}"
+  count = last - @first + 1
+  "{model.date(@first)} to {model.date(last)} ({count} {if count == 1 { "day" } else { "days" }})"
+}
+
+// Returns the lines about places in the effect of this note.
+pub fn Case.effect_lines(self, number: Int) -> List<Text> {
+  who = @entries[number - 1].who
+  before = Case { ..self, entries: @entries[..number - 1] }
+  after = Case { ..self, entries: @entries[..number] }
+  var kinds = List.filled(4, List<(Text, List<Bool>)>())
+  for spot in Spot.all {
+    (had, has) = (before.has(who, spot), after.has(who, spot))
+    kinds[0].push(("gains {spot.name}", only_first(has, had)))
+    kinds[1].push(("loses {spot.name}", only_first(had, has)))
+    for other in Who.all.filter(each => each != who) {
+      (clashed, clashes) = (both(had, before.has(other, spot)), both(has, after.has(other, spot)))
+      kinds[2].push(("clash with {other.name} at {spot.name}", only_first(clashes, clashed)))
+      kinds[3].push(("no clash now with {other.name} at {spot.name}", only_first(clashed, clashes)))
+    }
+  }
+
+  kinds.flat_map(labeled => runs_of(labeled)).map(((label, run)) => "{label}, {run.words()}")
+}

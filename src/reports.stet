@@ -1,8 +1,9 @@
 // Puts the answers into words.
 import unicode
 import ./calendar { Day, DayOrEnd, date }
+import ./clashes { Clash }
 import ./difference { Span }
-import ./impact { Change, Impact }
+import ./impact { Change, Impact, Moves }
 import ./look_alikes
 import ./notes { Note, Vendor }
 import ./office { Holding, Office, Standing }
@@ -120,6 +121,7 @@ pub fn effect_of(effect: Impact) -> Text {
   var changes = ""
   for change in effect.changes { changes += change_text(change, effect) }
 
+  if effect.moves is some(moves) { changes += moves_text(moves, note.vendor) }
   if changes.is_empty() { changes = "It changes nothing in the timeline.\n" }
 
   "Note {note.number} about {note.vendor.name}, recorded on {date(note.recorded)}: {content_text(note)}\n{changes}"
@@ -145,6 +147,26 @@ fn change_text(change: Change, effect: Impact) -> Text {
   for line in unicode.format_table(rows, []).lines() { text += "  {line}\n" }
 
   text
+}
+
+fn moves_text(moves: Moves, vendor: Vendor) -> Text {
+  var text = "\nplaces\n"
+  for stay in moves.gained {
+    text += "  gains {stay.place.name}, {span_text(stay.span)}\n"
+  }
+
+  for stay in moves.lost {
+    text += "  LOSES {stay.place.name}, {span_text(stay.span)}\n"
+  }
+
+  for clash in moves.caused { text += "  CLASH with {clash_text(clash, vendor)}\n" }
+  for clash in moves.cleared { text += "  no clash now with {clash_text(clash, vendor)}\n" }
+
+  text
+}
+
+fn clash_text(clash: Clash, vendor: Vendor) -> Text {
+  "{clash.other_than(vendor).name} at {clash.place.name}, {span_text(clash.span)}"
 }
 
 fn span_text(span: Span) -> Text {
