@@ -13,7 +13,11 @@ fn Stay.key(self) -> (Text, Text) { (@vendor.key, @place.key) }
 
 // Returns the vendor's unbroken stays, by first day and then place.
 pub fn of_vendor(rules: Rules, all: [Note], vendor: Vendor) -> List<Stay> {
-  from_events(rules, notes.events(notes.about(all, vendor)), vendor)
+  condition = rules.placed() else return []
+  events = notes.events(notes.about(all, vendor))
+  derived = timeline.derive(rules, events)
+  namings = events.filter_map(event => naming_by(event, condition, derived))
+  only_in(stays_from(namings, periods_of(derived, condition.name), vendor), [])
 }
 
 // Returns every vendor's unbroken stays, with each vendor as their first note spells them.
@@ -24,13 +28,6 @@ pub fn of_all(rules: Rules, all: [Note]) -> List<Stay> {
   }
 
   stays
-}
-
-fn from_events(rules: Rules, events: [Event], vendor: Vendor) -> List<Stay> {
-  condition = rules.placed() else return []
-  derived = timeline.derive(rules, events)
-  namings = events.filter_map(event => naming_by(event, condition, derived))
-  only_in(stays_from(namings, periods_of(derived, condition.name), vendor), [])
 }
 
 // A start that applied, and named a place.
