@@ -3,7 +3,7 @@
 Works out what held for a street newspaper vendor on any day, such as a badge, a trial period or a
 claim to a spot, and what the office knew then. Staff write the rules in `rules.txt`, and the command
 keeps the notes in `notes.csv`. When a note arrives late, it shows the days that the vendor gains or
-loses.
+loses, and warns if someone else has their spot.
 
 ## Try it
 
@@ -33,19 +33,26 @@ Ana seemed to have lost her spot in November, until word came that her absence h
       was  2026-10-05  2026-11-14  spot_given (note 3)  lapse, 14 days from 2026-11-01
       now  2026-10-05  2026-12-05  spot_given (note 3)  lapse, 14 days from 2026-11-01 plus 21 paused days (to come)
 
+    places
+      gains station steps, 2026-11-15 to 2026-12-05 (21 days)
+
 | Command | What it does |
 |-|-|
 | `standing status` | Says what holds today for every vendor, or for one that you name. `--on DATE` asks about another day |
-| `standing timeline Ana` | Lists her periods, and why each started and ended |
+| `standing timeline Ana` | Lists her periods, and why each started and ended, and then her places |
+| `standing places` | Says who has each place today. `--on DATE` asks about another day |
+| `standing clashes` | Lists the days, past or to come, on which two vendors have one place |
 | `standing notes Ana` | Lists the notes about her, with their numbers |
 | `standing effect 12` | Shows how note 12 changed the timeline when it was recorded |
 | `standing record Bo absence_agreed --on 2026-11-20 --remark "told Jo"` | Adds a note, recorded today, and shows its effect |
 | `standing record Cy induction --new-vendor` | Adds the first note about a vendor |
+| `standing record Bo spot_given --at "station steps"` | Adds a note that names a place. The first to name it needs `--new-place` |
 | `standing withdraw 13` | Adds a note that note 13 was wrong, and shows its effect |
 | `standing check` | Looks for mistakes in both files, and points out vendors whose names look alike |
 
-`status`, `timeline` and `notes` take `--known-on DATE`, which ignores everything that was recorded
-after that date. `record` and `withdraw` take `--dry-run`. `--rules` and `--notes` name other files.
+`status`, `timeline`, `places`, `clashes` and `notes` take `--known-on DATE`, which ignores everything
+that was recorded after that date. `record` and `withdraw` take `--dry-run`. `--rules` and `--notes`
+name other files.
 The exit code is 1 for a mistake in a file or a refusal, and 2 for a bad command line or a file that
 can't be read or saved. It's 3 if the command did its work, but couldn't print the answer.
 
@@ -64,6 +71,7 @@ aren't found, so also look through `standing status` for anyone who's listed twi
     event spot_given, spot_given_up, sold
 
     condition spot
+      has a place
       starts on spot_given while badge
       ends on spot_given_up
       ends when badge ends
@@ -82,6 +90,7 @@ conditions that are above it, and `#` begins a comment.
 | `lapses after 14 days` | It holds for 14 days, counting the day that it was last started or renewed. You can also write `weeks`, `months` or `years` |
 | `renews on EVENT, …` | The count begins again. The day on which it would lapse is still in time, but after that it needs a new start |
 | `pauses while CONDITION, …` | Days on which any of these hold aren't counted, and it doesn't lapse on one |
+| `has a place` | The events in its `starts on` lines name a place. Only one condition may have this |
 
 In place of `on EVENT`, you can write `when CONDITION starts`, `ends` or `lapses`, where a lapse also
 counts as an end. A `starts`, `ends`, `always ends` or `renews` line can finish with `while CONDITION`
@@ -90,12 +99,49 @@ or `unless CONDITION`, and then it only applies on days when that holds, or does
 Notes have no time of day. So in the example, a badge `ends on badge_returned`, which lets a vendor
 swap theirs and keep their standing, but it `always ends on barred`.
 
+## Places
+
+`record` needs `--at PLACE` for an event that starts the condition with a place, and refuses it for any
+other. It's saved in the event's cell, as `spot_given at station steps`. A row that's written by hand
+may leave the place out.
+
+While the condition holds, a vendor has the place named by that period's latest start which applied
+and named one. So a start elsewhere moves them from that day. If that day's starts name several places,
+they have them all, and if the period has named none yet, `places` lists them under `(no place)`.
+
+A clash is two vendors having one place on one day. It's for staff to settle, so the note is still
+recorded, nobody loses anything, and the exit code is 0. Say that Bo was given Ana's spot:
+
+    $ standing record Bo spot_given --on 2026-11-16 --at "station steps"
+    …
+    places
+      gains station steps, 2026-11-16 to 2026-11-29 (14 days)
+      LOSES library, 2026-11-16 to 2026-11-23 (8 days)
+      CLASH with Ana at station steps, 2026-11-16 to 2026-11-29 (14 days)
+
+`clashes` then lists those days, and `places` marks them with `(CLASH)`. A note that clears a clash
+says `no clash now with Ana at station steps`, and gives the days.
+
+**To name a spot that's already held,** add `has a place` to your rules, and record the start again
+with `--on` the day that it first happened. `standing timeline` gives that as the period's first day:
+
+    standing record Di spot_given --on 2026-10-05 --at "market gate" --new-place
+
+A second start on the same day doesn't extend the claim, so the effect has only a `places` block, as
+`--dry-run` will show. Without `--on`, it would be a start today, which renews the claim.
+
+**A misspelled place hides a clash,** since it's another place. Places match as vendors' names do,
+whatever their case and spacing, but `check` doesn't look for ones that are alike. So think twice
+before you add `--new-place`, and look through `standing places` for any that's listed twice. To mend
+one, withdraw its note and record it again with `--on` the same day.
+
 ## Limits
 
 - The rules aren't dated. Editing them can change answers about the past, even with `--known-on`.
 - A wrong note is withdrawn, not erased. It stays in the file, and in what was known until then.
 - A mistake in any row, or in the rules, stops every command, even one about an earlier date. So an
-  event that any note uses has to stay in the rules.
+  event that any note uses has to stay in the rules. Once a note names a place, so do `has a place`
+  and that event's `starts on` line.
 - Rules under which good news costs days are accepted with no warning. `record --dry-run` shows the loss.
 - Turkish ı and i are one letter in names, so Sıla and Sila are one vendor.
 - Notes that are removed by other means can't be noticed, as when someone saves a spreadsheet that was

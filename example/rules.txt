@@ -24,6 +24,7 @@ condition agreed_absence
 
 # A vendor keeps their spot by selling at least once a fortnight.
 condition spot
+  has a place
   starts on spot_given while badge
   ends on spot_given_up
   ends when badge ends

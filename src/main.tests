@@ -31,6 +31,9 @@ test "a late note of an absence saves the spot, but not in what was known before
       established     2026-10-29  no end      lapse of trial
       agreed_absence  2026-11-04  2026-11-24  absence_agreed (note 12)  came_back (note 11)
       spot            2026-10-05  2026-12-05  spot_given (note 3)       lapse, 14 days from 2026-11-01 plus 21 paused days
+
+      place          first day   last day
+      station steps  2026-10-05  2026-12-05
       """)
     expect run_command("timeline ana --known-on 2026-11-26") == printed("""
       Ana, as known on 2026-11-26
@@ -40,6 +43,9 @@ test "a late note of an absence saves the spot, but not in what was known before
       established     2026-10-29  no end      lapse of trial
       agreed_absence  never
       spot            2026-10-05  2026-11-14  spot_given (note 3)    lapse, 14 days from 2026-11-01
+
+      place          first day   last day
+      station steps  2026-10-05  2026-11-14
       """)
   })
 }
@@ -77,19 +83,27 @@ test "notes says how late each was, and which were withdrawn" with scenarios {
   with_example(() => {
     expect run_command("notes Bo") == printed("""
       Bo, as known on 2027-03-01
-      note  recorded    says                              remark
+      note  recorded    says                                 remark
       6     2026-11-09  induction on 2026-11-09
       7     2026-11-09  badge_issued on 2026-11-09
-      8     2026-11-10  spot_given on 2026-11-10          library
+      8     2026-11-10  spot_given at library on 2026-11-10
       9     2026-11-12  barred on 2026-11-12 [withdrawn]
-      10    2026-11-13  note 9 was wrong                  wrong vendor
+      10    2026-11-13  note 9 was wrong                     wrong vendor
       """)
     expect run_command("notes Ana").stdout.contains("absence_agreed on 2026-11-04 (23 days late)")
   })
 }
 
 test "an answer about an earlier date is the same without the later notes" with scenarios {
-  question = each("status", "status Bo --on 2026-12-01", "timeline Ana", "timeline Bo", "notes Bo")
+  question = each(
+    "status",
+    "status Bo --on 2026-12-01",
+    "timeline Ana",
+    "timeline Bo",
+    "notes Bo",
+    "places --on 2026-11-20",
+    "clashes",
+  )
   (day, known_count) =
     each(("2026-09-30", 0), ("2026-11-01", 4), ("2026-11-12", 9), ("2026-11-26", 11))
   with_example(() => {
@@ -117,6 +131,9 @@ test "effect shows the days that a late note gave back" with scenarios {
              first day   last day    started by           ended by
         was  2026-10-05  2026-11-14  spot_given (note 3)  lapse, 14 days from 2026-11-01
         now  2026-10-05  2026-12-05  spot_given (note 3)  lapse, 14 days from 2026-11-01 plus 21 paused days (to come)
+
+      places
+        gains station steps, 2026-11-15 to 2026-12-05 (21 days)
       """)
   })
 }
@@ -196,6 +213,8 @@ test "every answer is the same without the notes recorded after today, but for a
     "status Cy",
     "timeline Ana",
     "notes Ana",
+    "places --on 2026-11-20",
+    "clashes",
     "effect 12",
     "effect 13",
     "effect 14",
@@ -203,6 +222,7 @@ test "every answer is the same without the notes recorded after today, but for a
   later = each(
     "13,2027-03-02,Ana,barred,2027-03-01,,\n",
     "13,2027-03-02,Aná,sold,2027-03-01,,\n",
+    "13,2027-03-02,Bo,spot_given at station steps,2026-11-15,,\n",
     "13,2027-03-02,Ana,,,12,\n14,2037-01-01,Cy,induction,2026-11-01,,\n",
   )
   warning = "standing: the notes from 13 on were recorded after today, and are left out\n"
