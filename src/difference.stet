@@ -15,16 +15,28 @@ pub fn days_only_in(kept: [Span], removed: [Span]) -> List<Span> {
 }
 
 type Runs { list: List<Span> }
-  // Runs are in order, and never overlap or touch.
-  claim every i in 0..@list.size {
-    every j in i + 1..@list.size { @list[i].until < @list[j].from }
+  claim are_apart(@list)
+
+// Whether the spans are in order, and never overlap or touch.
+spec fn are_apart(spans: [Span]) -> Bool {
+  every i in 0..spans.size {
+    every j in i + 1..spans.size { spans[i].until < spans[j].from }
   }
+}
 
 fn Runs.of(spans: [Span]) -> Runs {
   claim every day: Int { result.covers(day) == includes(spans, day) }
 
+  sorted = spans.sorted_by(each => each.from)
   var list = List<Span>()
-  for span in spans.sorted_by(each => each.from) {
+  for at, span in sorted {
+    invariant are_apart(list)
+    invariant every run in list {
+      every i in at..sorted.size { run.from <= sorted[i].from }
+    }
+
+    invariant every day: Int { includes(list, day) == includes(sorted[..at], day) }
+
     if edit list.last() is some(last) and span.from <= last.until {
       last.until = max(last.until, span.until)
     } else {
