@@ -182,3 +182,90 @@ proof fn same_days_left(
 
   if day >= calendar.first_day { same_days_left(condition, above, a, b, day - 1) }
 }
+
+// Whether the vendor has the place with this key on `day`.
+pub spec fn has_place(rules: Rules, events: [Event], place: Str, day: Int) -> Bool {
+  decreases max(day - calendar.first_day + 1, 0)
+
+  if day < calendar.first_day or not holds_placed(rules, events, day) { return false }
+
+  if any other: Text { is_given(rules, events, other, day) } {
+    is_given(rules, events, place, day)
+  } else {
+    has_place(rules, events, place, day - 1)
+  }
+}
+
+// Whether the condition that has a place holds on `day`.
+pub spec fn holds_placed(rules: Rules, events: [Event], day: Int) -> Bool {
+  rules.placed() is some(condition) and holds(rules.conditions, events, condition.name, day)
+}
+
+// Whether a start that names the place applies on `day`.
+pub spec fn is_given(rules: Rules, events: [Event], place: Str, day: Int) -> Bool {
+  rules.placed() is some(condition) and any clause in condition.clauses {
+    clause.effect is :starts
+      and clause.trigger is :event(name)
+      and happened_at(events, name, place, day)
+      and applies(clause, rules.conditions, events, day)
+  }
+}
+
+pub spec fn happened_at(events: [Event], name: Str, place: Str, day: Int) -> Bool {
+  any event in events {
+    event.name == name and event.day == day and event.place?.key == place
+  }
+}
+
+pub spec fn name_the_same(a: [Event], b: [Event]) -> Bool {
+  every name: Text {
+    every place: Text {
+      every day: Int {
+        happened_at(a, name, place, day) == happened_at(b, name, place, day)
+      }
+    }
+  }
+}
+
+pub spec fn give_same_places(rules: Rules, a: [Event], b: [Event]) -> Bool {
+  every place: Text {
+    every day: Int {
+      has_place(rules, a, place, day) == has_place(rules, b, place, day)
+    }
+  }
+}
+
+// The order of the events, any repeats and the places' spellings make no difference to the places.
+pub proof fn only_what_was_named_matters(rules: Rules, a: [Event], b: [Event]) {
+  require tell_the_same(a, b), name_the_same(a, b)
+  claim give_same_places(rules, a, b)
+
+  only_what_happened_matters(rules.conditions, a, b)
+  prove every place: Text {
+    every day: Int {
+      is_given(rules, a, place, day) == is_given(rules, b, place, day)
+    }
+  }
+
+  prove every place: Text {
+    every day: Int {
+      has_place(rules, a, place, day) == has_place(rules, b, place, day)
+    }
+  } by {
+    same_place(rules, a, b, place, day)
+  }
+}
+
+proof fn same_place(rules: Rules, a: [Event], b: [Event], place: Str, day: Int) {
+  require give_same_days(rules.conditions, a, b)
+  require every other: Text {
+    every on: Int {
+      is_given(rules, a, other, on) == is_given(rules, b, other, on)
+    }
+  }
+
+  claim has_place(rules, a, place, day) == has_place(rules, b, place, day)
+  decreases max(day - calendar.first_day + 1, 0)
+
+  if day >= calendar.first_day { same_place(rules, a, b, place, day - 1) }
+}

@@ -1,6 +1,6 @@
 // What the rules mean for a vendor, given the office's notes. Like src/meaning.stet, it's only for
 // claims.
-import ./meaning { happened }
+import ./meaning { happened, happened_at }
 import ./notes { Event, Note, Notebook, Vendor }
 import ./rules { Rules }
 
@@ -10,6 +10,17 @@ pub spec fn stands(all: [Note], vendor: Vendor, event: Str, day: Int) -> Bool {
     note.content is :happened(name, on, _)
       and name == event
       and on == day
+      and counts(note, all, vendor)
+  }
+}
+
+// The same, for a note that names the place with this key.
+pub spec fn stands_at(all: [Note], vendor: Vendor, event: Str, place: Str, day: Int) -> Bool {
+  any note in all {
+    note.content is :happened(name, on, some(named))
+      and name == event
+      and on == day
+      and named.key == place
       and counts(note, all, vendor)
   }
 }
@@ -26,6 +37,14 @@ pub spec fn events(all: [Note], vendor: Vendor) -> [Event] {
   claim every event: Text {
     every day: Int {
       happened(result, event, day) == stands(all, vendor, event, day)
+    }
+  }
+
+  claim every event: Text {
+    every place: Text {
+      every day: Int {
+        happened_at(result, event, place, day) == stands_at(all, vendor, event, place, day)
+      }
     }
   }
 
@@ -59,6 +78,15 @@ pub spec fn give_same_days(rules: Rules, a: [Note], b: [Note], vendor: Vendor) -
   meaning.give_same_days(rules.conditions, events(a, vendor), events(b, vendor))
 }
 
+// Whether, by these notes, the vendor has the place with this key on `day`.
+pub spec fn has_place(rules: Rules, all: [Note], vendor: Vendor, place: Str, day: Int) -> Bool {
+  meaning.has_place(rules, events(all, vendor), place, day)
+}
+
+pub spec fn give_same_places(rules: Rules, a: [Note], b: [Note], vendor: Vendor) -> Bool {
+  meaning.give_same_places(rules, events(a, vendor), events(b, vendor))
+}
+
 pub proof fn other_vendors_are_ignored(rules: Rules, a: [Note], b: [Note], vendor: Vendor) {
   require every note in a { note.vendor.key != vendor.key or b.has(note) }
   require every note in b { note.vendor.key != vendor.key or a.has(note) }
@@ -74,36 +102,43 @@ pub proof fn other_vendors_are_ignored(rules: Rules, a: [Note], b: [Note], vendo
 }
 
 // Whether `b` has the notes of `a` in another order, recorded on any days. The note at `at` in `a`
-// is at `places[at]` in `b`, and a withdrawal gives the new number of the note that it withdraws.
-pub spec fn is_reordering(b: [Note], a: [Note], places: [Int]) -> Bool {
-  a.size == places.size
-    and b.size == places.size
-    and (every place in 0..b.size { places.has(place) })
+// is at `positions[at]` in `b`, and a withdrawal gives the new number of the note that it
+// withdraws.
+pub spec fn is_reordering(b: [Note], a: [Note], positions: [Int]) -> Bool {
+  a.size == positions.size
+    and b.size == positions.size
+    and (every position in 0..b.size { positions.has(position) })
     and (every i in 0..a.size {
-      every j in 0..a.size { i == j or places[i] != places[j] }
+      every j in 0..a.size { i == j or positions[i] != positions[j] }
     })
-    and every at, place in places {
-      0 <= place < b.size and b[place].vendor.key == a[at].vendor.key and match a[at].content {
-        :happened(_, _, _) => b[place].content == a[at].content
-        :withdraws(number) =>
-          b[place].content is :withdraws(moved) and places.get(number - 1) == moved - 1
-      }
+    and every at, position in positions {
+      0 <= position < b.size
+        and b[position].vendor.key == a[at].vendor.key
+        and match a[at].content {
+          :happened(event, day, place) => b[position].content is :happened(name, on, named)
+            and name == event
+            and on == day
+            and named?.key == place?.key
+          :withdraws(number) =>
+            b[position].content is :withdraws(moved) and positions.get(number - 1) == moved - 1
+        }
     }
 }
 
-// However late notes arrive, and in whatever order, they give the same days.
+// However late notes arrive, and in whatever order, they give the same days and the same places.
 pub proof fn arrival_is_ignored(
   rules: Rules,
   a: Notebook,
   b: Notebook,
-  places: [Int],
+  positions: [Int],
   vendor: Vendor,
 ) {
-  require is_reordering(b.notes, a.notes, places)
+  require is_reordering(b.notes, a.notes, positions)
   claim give_same_days(rules, a.notes, b.notes, vendor)
+  claim give_same_places(rules, a.notes, b.notes, vendor)
 
-  prove every at, place in places {
-    counts(a.notes[at], a.notes, vendor) == counts(b.notes[place], b.notes, vendor)
+  prove every at, position in positions {
+    counts(a.notes[at], a.notes, vendor) == counts(b.notes[position], b.notes, vendor)
   }
 
   prove every event: Text {
@@ -117,4 +152,36 @@ pub proof fn arrival_is_ignored(
     events(a.notes, vendor),
     events(b.notes, vendor),
   )
+
+  prove every event: Text {
+    every place: Text {
+      every day: Int {
+        stands_at(a.notes, vendor, event, place, day)
+          == stands_at(b.notes, vendor, event, place, day)
+      }
+    }
+  }
+
+  meaning.only_what_was_named_matters(rules, events(a.notes, vendor), events(b.notes, vendor))
+}
+
+spec fn without_place(note: Note) -> Note {
+  :happened(event, day, _) = note.content else return note
+  Note { ..note, content: :happened(event, day, none) }
+}
+
+// Naming places, or naming others, changes no day of any condition. Nor can the line `has a place`,
+// since it isn't among the conditions' own lines.
+pub proof fn places_change_no_condition(rules: Rules, a: [Note], b: [Note], vendor: Vendor) {
+  require a.size == b.size, every at, note in a { without_place(b[at]) == without_place(note) }
+  claim give_same_days(rules, a, b, vendor)
+
+  prove every at, note in a { counts(note, a, vendor) == counts(b[at], b, vendor) }
+  prove every event: Text {
+    every day: Int {
+      stands(a, vendor, event, day) == stands(b, vendor, event, day)
+    }
+  }
+
+  meaning.only_what_happened_matters(rules.conditions, events(a, vendor), events(b, vendor))
 }

@@ -20,6 +20,11 @@ pub fn Rules.add(edit self, take condition: Condition) {
 
 // Returns the condition that has a place.
 pub fn Rules.placed(self) -> read Condition? {
+  claim match result {
+    some(condition) => @conditions.has(condition) and condition.name == @placed_name
+    none => every condition in @conditions { condition.name != @placed_name }
+  }
+
   name = try @placed_name
   @conditions.first_where(condition => condition.name == name)
 }
