@@ -185,6 +185,10 @@ proof fn same_days_left(
 
 // Whether the vendor has the place with this key on `day`.
 pub spec fn has_place(rules: Rules, events: [Event], place: Str, day: Int) -> Bool {
+  claim if result {
+    any event in events { event.place?.key == place and event.day <= day }
+  }
+
   decreases max(day - calendar.first_day + 1, 0)
 
   if day < calendar.first_day or not holds_placed(rules, events, day) { return false }

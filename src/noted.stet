@@ -34,6 +34,14 @@ spec fn counts(note: Note, all: [Note], vendor: Vendor) -> Bool {
 pub spec fn events(all: [Note], vendor: Vendor) -> [Event] {
   opaque
 
+  claim every event: Event {
+    result.has(event) == any note in all {
+      note.number == event.note_number
+        and note.content == :happened(event.name, event.day, event.place)
+        and counts(note, all, vendor)
+    }
+  }
+
   claim every event: Text {
     every day: Int {
       happened(result, event, day) == stands(all, vendor, event, day)
@@ -91,6 +99,7 @@ pub proof fn other_vendors_are_ignored(rules: Rules, a: [Note], b: [Note], vendo
   require every note in a { note.vendor.key != vendor.key or b.has(note) }
   require every note in b { note.vendor.key != vendor.key or a.has(note) }
   claim give_same_days(rules, a, b, vendor)
+  claim give_same_places(rules, a, b, vendor)
 
   prove every event: Text {
     every day: Int {
@@ -98,7 +107,16 @@ pub proof fn other_vendors_are_ignored(rules: Rules, a: [Note], b: [Note], vendo
     }
   }
 
+  prove every event: Text {
+    every place: Text {
+      every day: Int {
+        stands_at(a, vendor, event, place, day) == stands_at(b, vendor, event, place, day)
+      }
+    }
+  }
+
   meaning.only_what_happened_matters(rules.conditions, events(a, vendor), events(b, vendor))
+  meaning.only_what_was_named_matters(rules, events(a, vendor), events(b, vendor))
 }
 
 // Whether `b` has the notes of `a` in another order, recorded on any days. The note at `at` in `a`
