@@ -91,6 +91,18 @@ pub spec fn has_place(rules: Rules, all: [Note], vendor: Vendor, place: Str, day
   meaning.has_place(rules, events(all, vendor), place, day)
 }
 
+// Whether, by these notes, two vendors have one place on `day`.
+pub spec fn is_clash(
+  rules: Rules,
+  all: [Note],
+  a: Vendor,
+  b: Vendor,
+  place: Str,
+  day: Int,
+) -> Bool {
+  a.key != b.key and has_place(rules, all, a, place, day) and has_place(rules, all, b, place, day)
+}
+
 pub spec fn give_same_places(rules: Rules, a: [Note], b: [Note], vendor: Vendor) -> Bool {
   meaning.give_same_places(rules, events(a, vendor), events(b, vendor))
 }

@@ -101,7 +101,14 @@ fn Office.standing_from(self, vendor: Vendor, vendor_notes: [Note], day: Day) ->
   Standing { vendor, holdings }
 }
 
-pub fn Office.clashes(self) -> List<Clash> { clashes.among(places.of_all(@rules, @notes)) }
+pub fn Office.clashes(self) -> List<Clash> {
+  claim every a: Vendor, b: Vendor, place: Text, day: Day {
+    clashes.lists(result, a.key, b.key, place, day)
+      == noted.is_clash(@rules, @notes, a, b, place, day)
+  }
+
+  clashes.among(places.of_all(@rules, @notes))
+}
 
 // Who had each place on one day, and who held the condition with no place. All are in order of
 // name.
