@@ -4,7 +4,7 @@ import ./clashes { Clash }
 import ./difference { Span, days_only_in, includes }
 import ./noted
 import ./notes { Note, Notebook, Refusal, Vendor }
-import ./places { Stay }
+import ./places { Stay, has_stay }
 import ./rules { Condition, Rules }
 import ./timeline { Timeline, periods_of }
 
@@ -33,6 +33,23 @@ pub spec fn shows_loss(changes: [Change], name: Str, day: Day) -> Bool {
   any change in changes { change.condition.name == name and includes(change.lost, day) }
 }
 
+// This is about every vendor and every pair, so a note can't cause a clash that it doesn't show.
+pub spec fn are_moves(moves: Moves?, rules: Rules, before: [Note], after: [Note]) -> Bool {
+  shown = moves else Moves { gained: [], lost: [], caused: [], cleared: [] }
+  (every vendor: Vendor, place: Text, day: Day {
+    had = noted.has_place(rules, before, vendor, place, day)
+    has = noted.has_place(rules, after, vendor, place, day)
+    has_stay(shown.gained, vendor.key, place, day) == (has and not had)
+      and has_stay(shown.lost, vendor.key, place, day) == (had and not has)
+  })
+    and every a: Vendor, b: Vendor, place: Text, day: Day {
+      was_clash = noted.is_clash(rules, before, a, b, place, day)
+      is_clash = noted.is_clash(rules, after, a, b, place, day)
+      clashes.lists(shown.caused, a.key, b.key, place, day) == (is_clash and not was_clash)
+        and clashes.lists(shown.cleared, a.key, b.key, place, day) == (was_clash and not is_clash)
+    }
+}
+
 // Compares the notes before this one with the same notes and this one. Later notes are left out.
 pub fn of_note(rules: Rules, book: Notebook, number: Int) -> Impact fails Refusal {
   claim succeeds == (1 <= number <= book.notes.size)
@@ -53,6 +70,10 @@ pub fn of_note(rules: Rules, book: Notebook, number: Int) -> Impact fails Refusa
     }
   }
 
+  claim if succeeds {
+    are_moves(result.moves, rules, book.notes[..number - 1], book.notes[..number])
+  }
+
   note = book.note(number)
   before = timeline.of_vendor(rules, book.notes[..number - 1], note.vendor)
   after = timeline.of_vendor(rules, book.notes[..number], note.vendor)
@@ -61,16 +82,42 @@ pub fn of_note(rules: Rules, book: Notebook, number: Int) -> Impact fails Refusa
   Impact { note, before, after, changes, moves }
 }
 
-// `before` and `after` only differ in notes about this vendor. It's none if their places are the
-// same.
+// Returns none if the vendor's places are the same.
 fn moves_between(rules: Rules, before: [Note], after: [Note], vendor: Vendor) -> Moves? {
+  proved require every note in before { after.has(note) }
+  proved require every note in after { before.has(note) or note.vendor.key == vendor.key }
+  claim are_moves(result, rules, before, after)
+
+  prove every other: Vendor {
+    if other.key != vendor.key { noted.give_same_places(rules, before, after, other) }
+  } by {
+    noted.other_vendors_are_ignored(rules, before, after, other)
+  }
+
   (was, now) = (places.of_vendor(rules, before, vendor), places.of_vendor(rules, after, vendor))
   (gained, lost) = (places.only_in(now, was), places.only_in(was, now))
   if gained.is_empty() and lost.is_empty() { return none }
 
-  others = places.of_all(rules, after.filter(note => note.vendor.key != vendor.key))
+  others = stays_of_others(rules, after, vendor)
   (caused, cleared) = (clashes.between(gained, others), clashes.between(lost, others))
   Moves { gained, lost, caused, cleared }
+}
+
+fn stays_of_others(rules: Rules, all: [Note], vendor: Vendor) -> List<Stay> {
+  claim every other: Vendor, place: Text, day: Day {
+    has_stay(result, other.key, place, day)
+      == (other.key != vendor.key and noted.has_place(rules, all, other, place, day))
+  }
+
+  theirs = all.filter(note => note.vendor.key != vendor.key)
+  prove every other: Vendor {
+    if other.key != vendor.key { noted.give_same_places(rules, theirs, all, other) }
+  } by {
+    noted.other_vendors_are_ignored(rules, theirs, all, other)
+  }
+
+  proof noted.no_place_without_a_note(rules, theirs)
+  places.of_all(rules, theirs)
 }
 
 fn changes_between(before: Timeline, after: Timeline, conditions: [Condition]) -> List<Change> {

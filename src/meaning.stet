@@ -222,20 +222,14 @@ pub spec fn happened_at(events: [Event], name: Str, place: Str, day: Int) -> Boo
 }
 
 pub spec fn name_the_same(a: [Event], b: [Event]) -> Bool {
-  every name: Text {
-    every place: Text {
-      every day: Int {
-        happened_at(a, name, place, day) == happened_at(b, name, place, day)
-      }
-    }
+  every name: Text, place: Text, day: Int {
+    happened_at(a, name, place, day) == happened_at(b, name, place, day)
   }
 }
 
 pub spec fn give_same_places(rules: Rules, a: [Event], b: [Event]) -> Bool {
-  every place: Text {
-    every day: Int {
-      has_place(rules, a, place, day) == has_place(rules, b, place, day)
-    }
+  every place: Text, day: Int {
+    has_place(rules, a, place, day) == has_place(rules, b, place, day)
   }
 }
 
@@ -245,16 +239,12 @@ pub proof fn only_what_was_named_matters(rules: Rules, a: [Event], b: [Event]) {
   claim give_same_places(rules, a, b)
 
   only_what_happened_matters(rules.conditions, a, b)
-  prove every place: Text {
-    every day: Int {
-      is_given(rules, a, place, day) == is_given(rules, b, place, day)
-    }
+  prove every place: Text, day: Int {
+    is_given(rules, a, place, day) == is_given(rules, b, place, day)
   }
 
-  prove every place: Text {
-    every day: Int {
-      has_place(rules, a, place, day) == has_place(rules, b, place, day)
-    }
+  prove every place: Text, day: Int {
+    has_place(rules, a, place, day) == has_place(rules, b, place, day)
   } by {
     same_place(rules, a, b, place, day)
   }
@@ -262,10 +252,8 @@ pub proof fn only_what_was_named_matters(rules: Rules, a: [Event], b: [Event]) {
 
 proof fn same_place(rules: Rules, a: [Event], b: [Event], place: Str, day: Int) {
   require give_same_days(rules.conditions, a, b)
-  require every other: Text {
-    every on: Int {
-      is_given(rules, a, other, on) == is_given(rules, b, other, on)
-    }
+  require every other: Text, on: Int {
+    is_given(rules, a, other, on) == is_given(rules, b, other, on)
   }
 
   claim has_place(rules, a, place, day) == has_place(rules, b, place, day)

@@ -48,12 +48,8 @@ pub spec fn events(all: [Note], vendor: Vendor) -> [Event] {
     }
   }
 
-  claim every event: Text {
-    every place: Text {
-      every day: Int {
-        happened_at(result, event, place, day) == stands_at(all, vendor, event, place, day)
-      }
-    }
+  claim every event: Text, place: Text, day: Int {
+    happened_at(result, event, place, day) == stands_at(all, vendor, event, place, day)
   }
 
   events_among(all, all, vendor)
@@ -107,6 +103,14 @@ pub spec fn give_same_places(rules: Rules, a: [Note], b: [Note], vendor: Vendor)
   meaning.give_same_places(rules, events(a, vendor), events(b, vendor))
 }
 
+pub proof fn no_place_without_a_note(rules: Rules, all: [Note]) {
+  claim every vendor: Vendor, place: Text, day: Int {
+    if has_place(rules, all, vendor, place, day) {
+      any note in all { note.vendor.key == vendor.key and note.place()?.key == place }
+    }
+  }
+}
+
 pub proof fn other_vendors_are_ignored(rules: Rules, a: [Note], b: [Note], vendor: Vendor) {
   require every note in a { note.vendor.key != vendor.key or b.has(note) }
   require every note in b { note.vendor.key != vendor.key or a.has(note) }
@@ -119,12 +123,8 @@ pub proof fn other_vendors_are_ignored(rules: Rules, a: [Note], b: [Note], vendo
     }
   }
 
-  prove every event: Text {
-    every place: Text {
-      every day: Int {
-        stands_at(a, vendor, event, place, day) == stands_at(b, vendor, event, place, day)
-      }
-    }
+  prove every event: Text, place: Text, day: Int {
+    stands_at(a, vendor, event, place, day) == stands_at(b, vendor, event, place, day)
   }
 
   meaning.only_what_happened_matters(rules.conditions, events(a, vendor), events(b, vendor))
@@ -183,13 +183,8 @@ pub proof fn arrival_is_ignored(
     events(b.notes, vendor),
   )
 
-  prove every event: Text {
-    every place: Text {
-      every day: Int {
-        stands_at(a.notes, vendor, event, place, day)
-          == stands_at(b.notes, vendor, event, place, day)
-      }
-    }
+  prove every event: Text, place: Text, day: Int {
+    stands_at(a.notes, vendor, event, place, day) == stands_at(b.notes, vendor, event, place, day)
   }
 
   meaning.only_what_was_named_matters(rules, events(a.notes, vendor), events(b.notes, vendor))

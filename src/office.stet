@@ -3,7 +3,7 @@ import ./calendar { Day }
 import ./clashes { Clash }
 import ./noted
 import ./notes { Note, Place, Vendor }
-import ./places
+import ./places { Stay }
 import ./rules { Rules }
 import ./timeline { Timeline, periods_of }
 
@@ -116,16 +116,37 @@ pub data Occupancy { places: List<Holders>, without_place: List<Vendor> }
 pub data Holders { place: Place, vendors: List<Vendor> }
 
 pub fn Office.occupancy(self, day: Day) -> Occupancy {
+  claim every holders in result.places {
+    every vendor: Vendor {
+      (any holder in holders.vendors { holder.key == vendor.key })
+        == noted.has_place(@rules, @notes, vendor, holders.place.key, day)
+    }
+  }
+
   stays = places.of_all(@rules, @notes).filter(stay => stay.span.from <= day < stay.span.until)
   by_place = stays.group_by(stay => stay.place.key)
-  listed = @named_places().map(place => Holders {
-    place,
-    vendors: (by_place.get(place.key) else []).map(stay => stay.vendor).sorted_by(each => each.key),
-  })
+  prove every vendor: Vendor, place: Text {
+    has_vendor(by_place.get(place) else [], vendor)
+      == noted.has_place(@rules, @notes, vendor, place, day)
+  }
 
+  listed = @named_places().map(place => holders_of(place, by_place.get(place.key) else []))
   with_place = Set.of(stays.map(stay => stay.vendor.key))
   without_place = @holders_of_placed(day).filter(vendor => not with_place.has(vendor.key))
   Occupancy { places: listed, without_place }
+}
+
+fn holders_of(place: Place, stays: [Stay]) -> Holders {
+  claim result.place == place
+  claim every vendor: Vendor {
+    (any holder in result.vendors { holder.key == vendor.key }) == has_vendor(stays, vendor)
+  }
+
+  Holders { place, vendors: stays.map(stay => stay.vendor).sorted_by(vendor => vendor.key) }
+}
+
+spec fn has_vendor(stays: [Stay], vendor: Vendor) -> Bool {
+  any stay in stays { stay.vendor.key == vendor.key }
 }
 
 // Returns each place in a note that hasn't been withdrawn.

@@ -26,13 +26,9 @@ pub spec fn has_stay(stays: [Stay], vendor: Str, place: Str, day: Int) -> Bool {
 
 // Returns the vendor's unbroken stays, by first day and then place.
 pub fn of_vendor(rules: Rules, all: [Note], vendor: Vendor) -> List<Stay> {
-  claim every who: Vendor {
-    every place: Text {
-      every day: Day {
-        has_stay(result, who.key, place, day)
-          == (who.key == vendor.key and noted.has_place(rules, all, who, place, day))
-      }
-    }
+  claim every who: Vendor, place: Text, day: Day {
+    has_stay(result, who.key, place, day)
+      == (who.key == vendor.key and noted.has_place(rules, all, who, place, day))
   }
 
   condition = rules.placed() else return []
@@ -48,25 +44,17 @@ pub fn of_vendor(rules: Rules, all: [Note], vendor: Vendor) -> List<Stay> {
 
 // Returns every vendor's unbroken stays, with each vendor as their first note spells them.
 pub fn of_all(rules: Rules, all: [Note]) -> List<Stay> {
-  claim every vendor: Vendor {
-    every place: Text {
-      every day: Day {
-        has_stay(result, vendor.key, place, day) == noted.has_place(rules, all, vendor, place, day)
-      }
-    }
+  claim every vendor: Vendor, place: Text, day: Day {
+    has_stay(result, vendor.key, place, day) == noted.has_place(rules, all, vendor, place, day)
   }
 
-  proof nobody_else_has_a_place(rules, all)
+  proof noted.no_place_without_a_note(rules, all)
   var stays = List<Stay>()
   groups = all.group_by(note => note.vendor.key)
   for _, own in groups {
-    invariant every vendor: Vendor {
-      every place: Text {
-        every day: Day {
-          has_stay(stays, vendor.key, place, day)
-            == (not _rest.has(vendor.key) and noted.has_place(rules, all, vendor, place, day))
-        }
-      }
+    invariant every vendor: Vendor, place: Text, day: Day {
+      has_stay(stays, vendor.key, place, day)
+        == (not _rest.has(vendor.key) and noted.has_place(rules, all, vendor, place, day))
     }
 
     prove every vendor: Vendor {
@@ -95,29 +83,21 @@ fn naming_by(event: Event, condition: Condition, derived: Timeline) -> Naming? {
 
 // Each naming gives its place until the period ends, or a later day has a naming.
 fn stays_from(namings: [Naming], held: Periods, vendor: Vendor) -> List<Stay> {
-  claim every who: Text {
-    every place: Text {
-      every day: Day {
-        has_stay(result, who, place, day)
-          == (who == vendor.key and any naming in namings {
-            naming.place.key == place and lasts_to(day, naming.day, namings, held)
-          })
-      }
-    }
+  claim every who: Text, place: Text, day: Day {
+    has_stay(result, who, place, day)
+      == (who == vendor.key and any naming in namings {
+        naming.place.key == place and lasts_to(day, naming.day, namings, held)
+      })
   }
 
   days = namings.map(naming => naming.day).sorted()
   var stays = List<Stay>()
   for at, naming in namings {
-    invariant every who: Text {
-      every place: Text {
-        every day: Day {
-          has_stay(stays, who, place, day)
-            == (who == vendor.key and any i in 0..at {
-              namings[i].place.key == place and lasts_to(day, namings[i].day, namings, held)
-            })
-        }
-      }
+    invariant every who: Text, place: Text, day: Day {
+      has_stay(stays, who, place, day)
+        == (who == vendor.key and any i in 0..at {
+          namings[i].place.key == place and lasts_to(day, namings[i].day, namings, held)
+        })
     }
 
     period = held.on(naming.day) else continue
@@ -142,28 +122,20 @@ fn first_after(day: Day, sorted_days: [Day]) -> DayOrEnd {
 
 // Returns what `kept` has and `removed` doesn't, as unbroken stays by first day and then place.
 pub fn only_in(kept: [Stay], removed: [Stay]) -> List<Stay> {
-  claim every vendor: Text {
-    every place: Text {
-      every day: Day {
-        has_stay(result, vendor, place, day)
-          == (has_stay(kept, vendor, place, day) and not has_stay(removed, vendor, place, day))
-      }
-    }
+  claim every vendor: Text, place: Text, day: Day {
+    has_stay(result, vendor, place, day)
+      == (has_stay(kept, vendor, place, day) and not has_stay(removed, vendor, place, day))
   }
 
   kept_groups = kept.group_by(stay => stay.key())
   removed_groups = removed.group_by(stay => stay.key())
   var stays = List<Stay>()
   for key, group in kept_groups {
-    invariant every vendor: Text {
-      every place: Text {
-        every day: Day {
-          has_stay(stays, vendor, place, day)
-            == (not _rest.has((vendor, place))
-              and has_stay(kept, vendor, place, day)
-              and not has_stay(removed, vendor, place, day))
-        }
-      }
+    invariant every vendor: Text, place: Text, day: Day {
+      has_stay(stays, vendor, place, day)
+        == (not _rest.has((vendor, place))
+          and has_stay(kept, vendor, place, day)
+          and not has_stay(removed, vendor, place, day))
     }
 
     (own, others) = (spans_of(group), spans_of(removed_groups.get(key) else []))
@@ -180,13 +152,9 @@ pub fn only_in(kept: [Stay], removed: [Stay]) -> List<Stay> {
 
 // Returns a stay of the same vendor at the same place for each span.
 fn Stay.during(self, spans: [Span]) -> List<Stay> {
-  claim every vendor: Text {
-    every place: Text {
-      every day: Day {
-        has_stay(result, vendor, place, day)
-          == (@vendor.key == vendor and @place.key == place and includes(spans, day))
-      }
-    }
+  claim every vendor: Text, place: Text, day: Day {
+    has_stay(result, vendor, place, day)
+      == (@vendor.key == vendor and @place.key == place and includes(spans, day))
   }
 
   spans.map(span => Stay { ..self, span })

@@ -8,11 +8,9 @@ spec fn lasts_to(day: Int, since: Int, namings: [Naming], held: Periods) -> Bool
 }
 
 spec fn are_given(namings: [Naming], rules: Rules, events: [Event]) -> Bool {
-  every place: Text {
-    every day: Int {
-      meaning.is_given(rules, events, place, day)
-        == any naming in namings { naming.place.key == place and naming.day == day }
-    }
+  every place: Text, day: Int {
+    meaning.is_given(rules, events, place, day)
+      == any naming in namings { naming.place.key == place and naming.day == day }
   }
 }
 
@@ -55,11 +53,9 @@ proof fn places_have_their_meaning(
 ) {
   require are_given(namings, rules, events)
   require every day: Int { held.covers(day) == meaning.holds_placed(rules, events, day) }
-  claim every place: Text {
-    every day: Int {
-      meaning.has_place(rules, events, place, day) == any naming in namings {
-        naming.place.key == place and lasts_to(day, naming.day, namings, held)
-      }
+  claim every place: Text, day: Int {
+    meaning.has_place(rules, events, place, day) == any naming in namings {
+      naming.place.key == place and lasts_to(day, naming.day, namings, held)
     }
   } by {
     place_has_its_meaning(namings, held, rules, events, place, day)
@@ -112,17 +108,5 @@ proof fn own_events_are_enough(rules: Rules, events: [Event], all: [Note], vendo
   } by {
     prove every event: Event { events.has(event) == noted.events(all, who).has(event) }
     meaning.only_what_was_named_matters(rules, events, noted.events(all, who))
-  }
-}
-
-proof fn nobody_else_has_a_place(rules: Rules, all: [Note]) {
-  claim every vendor: Vendor {
-    every place: Text {
-      every day: Day {
-        if noted.has_place(rules, all, vendor, place, day) {
-          any note in all { note.vendor.key == vendor.key }
-        }
-      }
-    }
   }
 }
