@@ -153,9 +153,9 @@ one, withdraw its note and record it again with `--on` the same day.
 
 ## What's proved, and what's tested
 
-[src/meaning.stet](src/meaning.stet) says what the table above means, one day at a time, and
-[src/noted.stet](src/noted.stet) says which notes count. The proofs start from the rules and notes as
-they were read, and stop before an answer is put into words. They don't rule out a crash.
+[src/meaning.stet](src/meaning.stet) says what the table above means and who has which place, one day
+at a time, and [src/noted.stet](src/noted.stet) says which notes count. The proofs start from the rules
+and notes as they were read, and stop before an answer is put into words. They don't rule out a crash.
 
 Proved, for all rules and notes:
 - A vendor's timeline has exactly the days and the lapses that those definitions give, with each
@@ -165,18 +165,25 @@ Proved, for all rules and notes:
   stated lapse. It never lapses early or on a paused day. A month or a year runs to the same day of
   the later month, or to its last day if it's too short.
 - On a day when an `always ends` line applies, the condition doesn't hold, whatever else is noted.
-- The same notes give the same days, however late and in whatever order they were recorded.
+- The same notes give the same days and the same places, however late and in whatever order they were
+  recorded.
 - The notes that count as known on a date are exactly those recorded by then.
 - `status` has an answer for every vendor. It's the timeline's answer, and "as known then" is what the
   notes recorded by that day would say alone.
 - A note's effect compares the notes before it with those and the note itself. The gains are exactly
   the days that are held only with it, and the losses those that are held only without it.
+- A vendor's places have exactly the days that the definition gives, and each place that `places` lists
+  has exactly the vendors who have it on that day.
+- `clashes` has a pair of vendors, a place and a day exactly if both have that place on that day.
+- A note's effect has exactly the days at a place, and the days of a clash, that come or go with it,
+  whoever they concern.
+- Naming places in the notes, or naming others, changes no day of any condition.
 - Noting an event never costs a day of a condition that the event can only help, as rule 5 in
   [NOTES.md](NOTES.md) defines that. Other conditions can lose days, such as one that starts when a
   paused trial lapses.
 - Rules that are accepted never define a condition twice, or name one that isn't above.
 - If `record` or `withdraw` succeeds, and isn't a dry run, it has saved one new note. That has the
-  vendor, the event and its day (or the note to withdraw) and the remark that were asked for.
+  vendor, the event, its day and any place (or the note to withdraw), and the remark that were asked for.
 - A file is only ever written to add a note. That keeps all of its old text, and a dry run writes none.
 
 Checked on every call:
@@ -192,10 +199,16 @@ Only tested:
 - Which spellings are the same vendor, which ones `check` says look alike, that a note gets today's
   date, that `status` lists each vendor once and in order, the reasons given for a period, and the
   rest of each answer's wording.
+- That the days of a place or a clash come as unbroken runs, once each and in order. Also which places
+  `places` lists, whom it lists with no place, and where it says `(CLASH)`. What every command prints
+  about places, apart from `notes`, is compared with the model too.
+- Which spellings are the same place and which is shown, when a place is needed or refused, and that
+  the line `has a place` leaves the conditions as they were.
 - That a line which is undone every time by the same trigger is refused, and that lines which both
   matter aren't. The pairs of lines are compared with a model that tries every kind of day.
 - That by the example's rules, an agreed absence or a sale can only help every condition, and a
   vendor has no badge, trial, established standing or spot on the day of a bar.
 - That a note is saved whole or not at all after a crash or a power cut, and that none is lost when
   several people record at once.
-- That every command works on 300,000 notes within seconds, even if half of them are withdrawals.
+- That every command works on 300,000 notes within seconds, even if half of them are withdrawals, or
+  each names a place. `clashes` has a row for each pair, so it grows with the square of a place's crowd.
