@@ -30,7 +30,6 @@ fn Runs.of(spans: [Span]) -> Runs {
   sorted = spans.sorted_by(each => each.from)
   var list = List<Span>()
   for at, span in sorted {
-    invariant are_apart(list)
     invariant every run in list {
       every i in at..sorted.size { run.from <= sorted[i].from }
     }

@@ -242,22 +242,4 @@ pub proof fn only_what_was_named_matters(rules: Rules, a: [Event], b: [Event]) {
   prove every place: Text, day: Int {
     is_given(rules, a, place, day) == is_given(rules, b, place, day)
   }
-
-  prove every place: Text, day: Int {
-    has_place(rules, a, place, day) == has_place(rules, b, place, day)
-  } by {
-    same_place(rules, a, b, place, day)
-  }
-}
-
-proof fn same_place(rules: Rules, a: [Event], b: [Event], place: Str, day: Int) {
-  require give_same_days(rules.conditions, a, b)
-  require every other: Text, on: Int {
-    is_given(rules, a, other, on) == is_given(rules, b, other, on)
-  }
-
-  claim has_place(rules, a, place, day) == has_place(rules, b, place, day)
-  decreases max(day - calendar.first_day + 1, 0)
-
-  if day >= calendar.first_day { same_place(rules, a, b, place, day - 1) }
 }

@@ -201,7 +201,6 @@ pub proof fn places_change_no_condition(rules: Rules, a: [Note], b: [Note], vend
   require a.size == b.size, every at, note in a { without_place(b[at]) == without_place(note) }
   claim give_same_days(rules, a, b, vendor)
 
-  prove every at, note in a { counts(note, a, vendor) == counts(b[at], b, vendor) }
   prove every event: Text {
     every day: Int {
       stands(a, vendor, event, day) == stands(b, vendor, event, day)

@@ -102,6 +102,8 @@ fn stays_from(namings: [Naming], held: Periods, vendor: Vendor) -> List<Stay> {
 
     period = held.on(naming.day) else continue
     until = min(period.until, first_after(naming.day, days))
+
+    // This is what ties a stay to the meaning, by way of src/proofs/places.stet.
     prove every day: Day {
       lasts_to(day, naming.day, namings, held) == (naming.day <= day < until)
     }
