@@ -1,9 +1,7 @@
 # Notes
 
 ## Open questions about the spec
-- **Should a place be forgotten once all of its notes are withdrawn?** `places` no longer lists it. But
-  `--new-place` works like `--new-vendor`, so `record` still knows it, and takes the same misspelling
-  again without asking.
+None.
 
 ## Rules that must always hold
 1. What I hold, I keep until an event or a stated lapse ends it.
@@ -21,7 +19,7 @@
 
    Here `always ends` is an `ends` line like any other. Other conditions can lose days. If an absence
    pauses my trial, then a condition that `starts when trial lapses` starts later, and staff are shown
-   those days as lost.
+   those days as lost. A correction isn't one more note of its event, since it takes one away too.
 6. When a note changes my standing, staff are shown exactly the days that I gain and lose.
 7. A note that was recorded is never lost or altered.
 8. On a day when an `always ends` line applies to me, I don't hold that condition, whatever else is
@@ -30,6 +28,8 @@
    No other day is called a clash.
 10. Places never change which conditions I hold, on any day.
 11. The same notes give me the same places, in whatever order they arrive.
+12. After a correction, I have just the days and places that I'd have if the note had been right.
+13. A correction is made whole or not at all. A refusal or a dry run changes nothing.
 
 ## Other rules that a user would notice
 - Today is the date in the machine's time zone. What was known on a date includes all of that day.
@@ -63,10 +63,20 @@
   number such as 007, is written with a leading `'`, which is dropped when it's read. Dates aren't, and
   are refused if a spreadsheet saves them in another form.
 - Places match and sort as vendors' names do. Every answer, even `notes`, spells a place as the first
-  note that names it does, whoever that's about and even if it's withdrawn.
-- `--new-place` is refused for a place that any note names, and without `--at`.
+  note that names it does, whoever that's about and even if it's withdrawn or corrected.
+- A place needs `--new-place` just if `places` doesn't list it, so again once its notes have all been
+  withdrawn or corrected. The flag is refused for a listed place, and without `--at`. A vendor stays
+  known even if all of their notes are withdrawn.
 - A start only names a place if one of that event's own `starts on` lines applies on its day. A place
   is kept through an end and a start on one day, since that's one period.
 - `has a place` is accepted in a condition with no `starts on` line. Its holders have no place.
 - Holding the condition with no place isn't a place, so it gets no line in an effect's `places` block
   or in `timeline`'s table. A dry run's closing line comes after that block.
+- A correction is a new note, which takes over from the wrong one. So `timeline` gives its number, and
+  the old number is refused by `correct` and `withdraw`. Withdrawing it doesn't bring the old note back.
+- `correct` with neither `--on` nor `--at` changes nothing, so it's refused with exit 1. So is another
+  spelling of the same place. With just `--on`, a note that has no place doesn't need one.
+- A correction's row has the old note's remark and its spelling of the vendor. Any extra columns are
+  left blank. A row that corrects the event or the vendor, or changes nothing, is a mistake.
+- `effect` of a correction begins as it does for any note, and then says what `correct` did. How late a
+  correction is counts to the day that it was recorded.
