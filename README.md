@@ -46,7 +46,7 @@ Ana seemed to have lost her spot in November, until word came that her absence h
 | `standing effect 12` | Shows how note 12 changed the timeline when it was recorded |
 | `standing record Bo absence_agreed --on 2026-11-20 --remark "told Jo"` | Adds a note, recorded today, and shows its effect |
 | `standing record Cy induction --new-vendor` | Adds the first note about a vendor |
-| `standing record Bo spot_given --at "station steps"` | Adds a note that names a place. The first to name it needs `--new-place` |
+| `standing record Bo spot_given --at "station steps"` | Adds a note that names a place. One that `places` doesn't list needs `--new-place` |
 | `standing withdraw 13` | Adds a note that note 13 was wrong, and shows its effect |
 | `standing check` | Looks for mistakes in both files, and points out vendors whose names look alike |
 

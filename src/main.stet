@@ -41,7 +41,7 @@ data Recording {
   on: time.Date?,    // the day that it happened, if that isn't today
   new_vendor: Bool,  // this is the first note about the vendor
   at: Text?,         // the place, if the event starts the condition that has one
-  new_place: Bool,   // this is the first note that names the place
+  new_place: Bool,   // the place isn't one that `places` lists
   remark: Text?,     // anything else to keep with the note
   dry_run: Bool,     // show what the note would change, and don't add it
 }

@@ -636,7 +636,10 @@ test "record refuses a place that's missing, out of place, unknown or not new" w
     ("sold --new-place", "sold doesn't take a place"),
     ("spot_given --at '' --new-place", "the place's name is blank, or can't be printed"),
     ("spot_given --at LIBRARY --new-place", "there's already a place named library"),
-    ("spot_given --at libary --new-place", "there's already a place named libary"),
+    (
+      "spot_given --at libary",
+      "no note names the place libary any more. If that's spelled right, add --new-place",
+    ),
     (
       "spot_given --at 'station step'",
       "no note names the place station step. If that's spelled right, add --new-place",
@@ -647,6 +650,27 @@ test "record refuses a place that's missing, out of place, unknown or not new" w
     saved = read_file("notes.csv")
     expect run_command("record Bo {arguments}{dry_run}") == refused(message)
     expect read_file("notes.csv") == saved
+  })
+}
+
+test "a place is new again once all its notes are withdrawn, and keeps its spelling"
+    with scenarios {
+  with_files(place_rules, restored_rows, () => {
+    expect run_command("withdraw 4").exit_code == 0
+    expect run_command("record Bo spot_given --at library --dry-run").exit_code == 0
+    expect run_command("withdraw 13").exit_code == 0
+    expect run_command("record Bo spot_given --at library").exit_code == 1
+    expect run_command("record Bo spot_given --at LIBRARY --new-place").stdout.lines()[0]
+      == "Note 16 about Bo, recorded on 2027-03-01: spot_given at library on 2027-03-01"
+    expect run_command("record Cy spot_given --at library").exit_code == 0
+  })
+}
+
+test "a vendor isn't new again once all their notes are withdrawn" with scenarios {
+  with_files(place_rules, "1,2026-11-01,Ana,sold,2026-11-01,,\n2,2026-11-01,Ana,,,1,", () => {
+    expect run_command("record Ana sold --new-vendor")
+      == refused("there's already a vendor named Ana")
+    expect run_command("record Ana sold").exit_code == 0
   })
 }
 
@@ -1084,7 +1108,7 @@ test "so do record and withdraw" (drawn: Drawn) with scenarios {
       var arguments = arguments_for(entry, office.entries[..at])
       if entry.spot is some(spot) {
         arguments += " --at {spot.name}"
-        if office.entries[..at].all(earlier => earlier.spot != spot) { arguments += " --new-place" }
+        if not model.is_named(spot, office.entries[..at]) { arguments += " --new-place" }
       } else if entry.says is :tells(event) and office.takes_spot(event.kind) {
         // Only a row that's written by hand can leave out the place.
         write_file("notes.csv", model.notes_text(office.entries[..at + 1]))

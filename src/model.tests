@@ -274,6 +274,10 @@ pub fn stands(all: [Entry], at: Int) -> Bool {
   all[at].says is :tells(_) and not all.any(entry => entry.says == :withdraws(at + 1))
 }
 
+pub fn is_named(spot: Spot, all: [Entry]) -> Bool {
+  any at in 0..all.size { all[at].spot == spot and stands(all, at) }
+}
+
 pub fn happenings_of(who: Who, all: [Entry]) -> List<Happening> {
   var found = List<Happening>()
   for at, entry in all {

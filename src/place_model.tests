@@ -99,13 +99,9 @@ pub fn Case.stay_rows(self, who: Who) -> List<Text> {
 pub fn Case.holder_rows(self, day: Int) -> List<Text> {
   var rows = List<Text>()
   for spot in Spot.all {
-    is_named = any at in 0..@entries.size {
-      @entries[at].spot == spot and model.stands(@entries, at)
-    }
-
     names = Who.all.filter(who => @has(who, spot)[day]).map(who => who.name)
     held_by = if names.is_empty() { Text("nobody") } else { names.join(", ") }
-    if is_named {
+    if model.is_named(spot, @entries) {
       rows.push("{spot.name} {held_by}{if names.size > 1 { " (clash)" } else { "" }}")
     }
   }

@@ -79,18 +79,21 @@ fn place_of(report: Report, book: Notebook, rules: Rules) -> Place? {
     else fail Refused { message: "{report.event} needs a place, so add --at PLACE" }
   typed = Place.named(name)
     else fail Refused { message: "the place's name is blank, or can't be printed" }
-  known = book.notes.filter_map(note => note.place()).first_where(place => place.key == typed.key)
-  if known is none and not report.is_new_place {
+  first = book.notes.filter_map(note => note.place()).first_where(each => each.key == typed.key)
+  place = first else typed
+  is_listed = notes.events(book.notes).any(event => event.place?.key == place.key)
+  if not is_listed and not report.is_new_place {
+    when = if first is none { "" } else { " any more" }
     fail Refused {
-      message: "no note names the place {typed.name}. If that's spelled right, add --new-place",
+      message: "no note names the place {place.name}{when}. If that's spelled right, add --new-place",
     }
   }
 
-  if known is some(place) and report.is_new_place {
+  if is_listed and report.is_new_place {
     fail Refused { message: "there's already a place named {place.name}" }
   }
 
-  known else typed
+  place
 }
 
 // A misspelled name would file the note where it can't help its vendor, and a newcomer who shares a
