@@ -8,7 +8,8 @@ import ./places { Stay, has_stay }
 import ./rules { Condition, Rules }
 import ./timeline { Timeline, periods_of }
 
-// There's a change for each condition whose periods differ, even if only in their reasons.
+// There's a change for each condition whose periods differ, even if only in their reasons. But
+// a correction of the place alone has none, though a period may now cite its number.
 pub data Impact {
   note: Note,
   before: Timeline,
@@ -77,7 +78,14 @@ pub fn of_note(rules: Rules, book: Notebook, number: Int) -> Impact fails Refusa
   note = book.note(number)
   before = timeline.of_vendor(rules, book.notes[..number - 1], note.vendor)
   after = timeline.of_vendor(rules, book.notes[..number], note.vendor)
-  changes = changes_between(before, after, rules.conditions)
+  is_place_alone =
+    note.content is :corrects(wrong, _, day, _) and book.notes[wrong - 1].event()?.day == day
+  changes: List<Change> = if is_place_alone {
+    []
+  } else {
+    changes_between(before, after, rules.conditions)
+  }
+
   moves = moves_between(rules, book.notes[..number - 1], book.notes[..number], note.vendor)
   Impact { note, before, after, changes, moves }
 }

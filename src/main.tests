@@ -876,6 +876,72 @@ test "when two people give out a place at once, the later is told of the earlier
   with_files(place_rules, restored_rows, () => check_concurrent(first.arguments, second.arguments))
 }
 
+// Bo's spot is corrected to another day, and then to another place.
+const corrected_rows = """
+  1,2026-11-01,Ana,badge_issued,2026-11-01,,
+  2,2026-11-01,Ana,spot_given at station steps,2026-11-01,,
+  3,2026-11-02,Bo,badge_issued,2026-11-02,,
+  4,2026-11-04,Bo,spot_given at library,2026-11-04,,told Jo
+  5,2026-11-05,Bo,spot_given at library,2026-11-02,4,told Jo
+  6,2026-11-06,Bo,spot_given at STATION STEPS,2026-11-02,5,told Jo
+  """
+
+test "a row that corrects a note takes over from it, once it's recorded" with scenarios {
+  with_files(place_rules, corrected_rows, () => {
+    expect run_command("notes Bo") == printed("""
+      Bo, as known on 2027-03-01
+      note  recorded    says                                                                                        remark
+      3     2026-11-02  badge_issued on 2026-11-02
+      4     2026-11-04  spot_given at library on 2026-11-04 [corrected by note 5]                                   told Jo
+      5     2026-11-05  spot_given at library on 2026-11-02 (3 days late), correcting note 4 [corrected by note 6]  told Jo
+      6     2026-11-06  spot_given at station steps on 2026-11-02 (4 days late), correcting note 5                  told Jo
+      """)
+    expect lines_of("timeline Bo --known-on 2026-11-04")[7..] == ["library 2026-11-04 2026-11-17"]
+    expect lines_of("timeline Bo --known-on 2026-11-05")[7..] == ["library 2026-11-02 2026-11-15"]
+    expect lines_of("timeline Bo")[7..] == ["station steps 2026-11-02 2026-11-15"]
+    expect lines_of("status Bo --on 2026-11-03")[2..] == ["bo yes no yes (no, as known then)"]
+    expect lines_of("places --on 2026-11-03")[2..] == ["station steps ana, bo (clash)"]
+    expect lines_of("clashes")[2..] == ["station steps ana, bo 2026-11-02 2026-11-14"]
+  })
+}
+
+test "effect shows a correction as one change, with no condition for a place alone" with scenarios {
+  with_files(place_rules, corrected_rows, () => {
+    expect run_command("effect 5") == printed("""
+      Note 5 about Bo, recorded on 2026-11-05: spot_given at library on 2026-11-02 (3 days late), correcting note 4
+
+      spot
+        gains 2026-11-02 to 2026-11-03 (2 days)
+        LOSES 2026-11-16 to 2026-11-17 (2 days)
+             first day   last day    started by           ended by
+        was  2026-11-04  2026-11-17  spot_given (note 4)  lapse, 14 days from 2026-11-04 (to come)
+        now  2026-11-02  2026-11-15  spot_given (note 5)  lapse, 14 days from 2026-11-02 (to come)
+
+      places
+        gains library, 2026-11-02 to 2026-11-03 (2 days)
+        LOSES library, 2026-11-16 to 2026-11-17 (2 days)
+      """)
+    expect run_command("effect 6") == printed("""
+      Note 6 about Bo, recorded on 2026-11-06: spot_given at station steps on 2026-11-02 (4 days late), correcting note 5
+
+      places
+        gains station steps, 2026-11-02 to 2026-11-15 (14 days)
+        LOSES library, 2026-11-02 to 2026-11-15 (14 days)
+        CLASH with Ana at station steps, 2026-11-02 to 2026-11-14 (13 days)
+      """)
+  })
+}
+
+test "a corrected note is withdrawn by its latest number, and no older one comes back"
+    with scenarios {
+  with_files(place_rules, corrected_rows, () => {
+    expect run_command("withdraw 4") == refused("note 4 was corrected by note 5")
+    expect run_command("withdraw 5") == refused("note 5 was corrected by note 6")
+    expect run_command("withdraw 6").exit_code == 0
+    expect lines_of("timeline Bo")[4..] == ["spot never"]
+  })
+}
+
 // The tests below compare what the commands print with the model, on generated rules and notes.
 fn with_office(plans: [Plan], entries: [Entry], scene: fn()) {
   scenarios.run(main, autostart: false, () => {

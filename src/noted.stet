@@ -4,10 +4,11 @@ import ./meaning { happened, happened_at }
 import ./notes { Event, Note, Notebook, Vendor }
 import ./rules { Rules }
 
-// Whether a note about this vendor tells of the event on that day, and hasn't been withdrawn.
+// Whether a note about this vendor tells of the event on that day, and hasn't been withdrawn or
+// corrected.
 pub spec fn stands(all: [Note], vendor: Vendor, event: Str, day: Int) -> Bool {
   any note in all {
-    note.content is :happened(name, on, _)
+    note.content is :happened(name, on, _) | :corrects(_, name, on, _)
       and name == event
       and on == day
       and counts(note, all, vendor)
@@ -17,7 +18,7 @@ pub spec fn stands(all: [Note], vendor: Vendor, event: Str, day: Int) -> Bool {
 // The same, for a note that names the place with this key.
 pub spec fn stands_at(all: [Note], vendor: Vendor, event: Str, place: Str, day: Int) -> Bool {
   any note in all {
-    note.content is :happened(name, on, some(named))
+    note.content is :happened(name, on, some(named)) | :corrects(_, name, on, some(named))
       and name == event
       and on == day
       and named.key == place
@@ -27,7 +28,9 @@ pub spec fn stands_at(all: [Note], vendor: Vendor, event: Str, place: Str, day: 
 
 spec fn counts(note: Note, all: [Note], vendor: Vendor) -> Bool {
   note.vendor.key == vendor.key and not any other in all {
-    other.vendor.key == vendor.key and other.content == :withdraws(note.number)
+    other.vendor.key == vendor.key
+      and other.content is :withdraws(wrong) | :corrects(wrong, _, _, _)
+      and wrong == note.number
   }
 }
 
@@ -35,11 +38,7 @@ pub spec fn events(all: [Note], vendor: Vendor) -> [Event] {
   opaque
 
   claim every event: Event {
-    result.has(event) == any note in all {
-      note.number == event.note_number
-        and note.content == :happened(event.name, event.day, event.place)
-        and counts(note, all, vendor)
-    }
+    result.has(event) == any note in all { note.event() == event and counts(note, all, vendor) }
   }
 
   claim every event: Text {
@@ -57,17 +56,14 @@ pub spec fn events(all: [Note], vendor: Vendor) -> [Event] {
 
 spec fn events_among(some_notes: [Note], all: [Note], vendor: Vendor) -> [Event] {
   claim every event: Event {
-    result.has(event) == any note in some_notes {
-      note.number == event.note_number
-        and note.content == :happened(event.name, event.day, event.place)
-        and counts(note, all, vendor)
-    }
+    result.has(event)
+      == any note in some_notes { note.event() == event and counts(note, all, vendor) }
   }
 
   last = some_notes.last() else return []
   earlier = events_among(some_notes[..some_notes.size - 1], all, vendor)
-  if last.content is :happened(name, day, place) and counts(last, all, vendor) {
-    earlier + [Event { name, day, note_number: last.number, place }]
+  if last.event() is some(event) and counts(last, all, vendor) {
+    earlier + [event]
   } else {
     earlier
   }
@@ -132,8 +128,8 @@ pub proof fn other_vendors_are_ignored(rules: Rules, a: [Note], b: [Note], vendo
 }
 
 // Whether `b` has the notes of `a` in another order, recorded on any days. The note at `at` in `a`
-// is at `positions[at]` in `b`, and a withdrawal gives the new number of the note that it
-// withdraws.
+// is at `positions[at]` in `b`, and a withdrawal or a correction gives the new number of the note
+// that it cancels.
 pub spec fn is_reordering(b: [Note], a: [Note], positions: [Int]) -> Bool {
   a.size == positions.size
     and b.size == positions.size
@@ -151,6 +147,12 @@ pub spec fn is_reordering(b: [Note], a: [Note], positions: [Int]) -> Bool {
             and named?.key == place?.key
           :withdraws(number) =>
             b[position].content is :withdraws(moved) and positions.get(number - 1) == moved - 1
+          :corrects(number, event, day, place) => b[position].content
+              is :corrects(moved, name, on, named)
+            and positions.get(number - 1) == moved - 1
+            and name == event
+            and on == day
+            and named?.key == place?.key
         }
     }
 }
@@ -191,8 +193,11 @@ pub proof fn arrival_is_ignored(
 }
 
 spec fn without_place(note: Note) -> Note {
-  :happened(event, day, _) = note.content else return note
-  Note { ..note, content: :happened(event, day, none) }
+  match note.content {
+    :happened(event, day, _) => Note { ..note, content: :happened(event, day, none) }
+    :corrects(wrong, event, day, _) => Note { ..note, content: :corrects(wrong, event, day, none) }
+    :withdraws(_) => note
+  }
 }
 
 // Naming places, or naming others, changes no day of any condition. Nor can the line `has a place`,

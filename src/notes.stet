@@ -39,7 +39,10 @@ fn name_key(name: Str) -> Text {
   unicode.nfc(folded.replace("ı", "i").replace("i\u{307}", "i"))
 }
 
-pub type Content = happened(event: Text, day: Day, place: Place?) | withdraws(number: Int)
+pub type Content =
+  | happened(event: Text, day: Day, place: Place?)
+  | withdraws(number: Int)
+  | corrects(number: Int, event: Text, day: Day, place: Place?)  // what that note should have said
 
 // An event as the notes file and the answers give it, such as "spot_given at library".
 pub fn event_text(event: Str, place: Place?) -> Text {
@@ -49,20 +52,38 @@ pub fn event_text(event: Str, place: Place?) -> Text {
 pub data Note { number: Int, recorded: Day, vendor: Vendor, content: Content, remark: Text = "" }
 
 pub fn Note.place(self) -> Place? {
-  if @content is :happened(_, _, place) { place } else { none }
+  if @content is :happened(_, _, place) | :corrects(_, _, _, place) { place } else { none }
 }
 
-// Notes are only ever added, so a wrong one is withdrawn by a later one.
-pub type Notebook { pub readonly notes: List<Note> = [], withdrawn: Set<Int> = Set() }
+// Returns what the note says happened, or none for a withdrawal.
+pub fn Note.event(self) -> Event? {
+  match @content {
+    :happened(name, day, place) | :corrects(_, name, day, place) => Event {
+      name,
+      day,
+      note_number: @number,
+      place,
+    }
+    :withdraws(_) => none
+  }
+}
+
+// Returns the number of the note that this one withdraws or corrects, which then no longer counts.
+pub fn Note.cancels(self) -> Int? {
+  if @content is :withdraws(number) | :corrects(number, _, _, _) { number } else { none }
+}
+
+// Notes are only ever added, so a wrong one is withdrawn or corrected by a later one.
+pub type Notebook { pub readonly notes: List<Note> = [], canceled: Set<Int> = Set() }
   claim every number: Int {
-    @withdrawn.has(number) == any note in @notes { note.content == :withdraws(number) }
+    @canceled.has(number) == any note in @notes { note.cancels() == number }
   }
   claim every at, note in @notes { note.number == at + 1 }
   claim every at in 1..@notes.size { @notes[at - 1].recorded <= @notes[at].recorded }
-  // A withdrawal is among the same vendor's notes as the one that it withdraws, so it can't be
-  // missed.
+  // A withdrawal or a correction is among the same vendor's notes as the one that it cancels, so it
+  // can't be missed.
   claim every at, note in @notes {
-    if note.content is :withdraws(number) {
+    if note.cancels() is some(number) {
       1 <= number <= at and @notes[number - 1].vendor.key == note.vendor.key
     }
   }
@@ -74,6 +95,9 @@ pub type Refusal =
   | is_a_withdrawal(Int)
   | other_vendor(Int)
   | already_withdrawn(Int)
+  | already_corrected(number: Int, correction: Int)
+  | other_event(Int)
+  | no_change(Int)
 
 pub Refusal is Shown {
   fn text(self) -> Text {
@@ -87,6 +111,9 @@ pub Refusal is Shown {
         "note {number} is a withdrawal. To undo it, record the event again"
       :other_vendor(number) => "note {number} is about another vendor"
       :already_withdrawn(number) => "note {number} is already withdrawn"
+      :already_corrected(number, correction) => "note {number} was corrected by note {correction}"
+      :other_event(number) => "note {number} tells of another event"
+      :no_change(number) => "neither the day nor the place of note {number} would change"
     }
   }
 }
@@ -101,6 +128,16 @@ pub fn Notebook.note(self, number: Int) -> Note fails Refusal {
   @notes[number - 1]
 }
 
+// Returns the event of a note that still counts, and so can be withdrawn or corrected.
+pub fn Notebook.standing_event(self, number: Int) -> Event fails Refusal {
+  event = @note(number).event() else fail Refusal.is_a_withdrawal(number)
+  if not @canceled.has(number) { return event }
+
+  later = @notes.first_where(note => note.cancels() == number) else panic("a note canceled it")
+  if later.content is :withdraws(_) { fail Refusal.already_withdrawn(number) }
+  fail Refusal.already_corrected(number, later.number)
+}
+
 pub fn Notebook.add(edit self, note: Note) fails Refusal {
   claim @notes == if succeeds { old @notes + [note] } else { old @notes }
 
@@ -109,13 +146,18 @@ pub fn Notebook.add(edit self, note: Note) fails Refusal {
     fail Refusal.recorded_before(last.recorded)
   }
 
-  if note.content is :withdraws(number) {
+  if note.cancels() is some(number) {
     target = @note(number)
     if target.content is :withdraws(_) { fail Refusal.is_a_withdrawal(number) }
     if target.vendor.key != note.vendor.key { fail Refusal.other_vendor(number) }
-    if @withdrawn.has(number) { fail Refusal.already_withdrawn(number) }
 
-    @withdrawn.add(number)
+    was = @standing_event(number)
+    if note.event() is some(now) {
+      if now.name != was.name { fail Refusal.other_event(number) }
+      if now.day == was.day and now.place?.key == was.place?.key { fail Refusal.no_change(number) }
+    }
+
+    @canceled.add(number)
   }
 
   @notes.push(note)
@@ -148,30 +190,23 @@ pub fn first_spelling(notes: [Note], vendor: Vendor) -> Vendor? {
 pub data Event { name: Text, day: Day, note_number: Int, place: Place? = none }
 
 pub spec fn tells_of(notes: [Note], event: Event) -> Bool {
-  (any note in notes {
-    note.number == event.note_number
-      and note.content == :happened(event.name, event.day, event.place)
-  }) and not any note in notes { note.content == :withdraws(event.note_number) }
+  (any note in notes { note.event() == event })
+    and not any note in notes { note.cancels() == event.note_number }
 }
 
-// Returns the events whose notes haven't been withdrawn.
+// Returns the events whose notes haven't been withdrawn or corrected.
 pub fn events(notes: [Note]) -> List<Event> {
   claim every event: Event { result.has(event) == tells_of(notes, event) }
 
-  withdrawn = withdrawn_numbers(notes)
+  canceled = cancellations(notes)
   var found = List<Event>()
   for at, note in notes {
     invariant every event: Event {
       found.has(event)
-        == (not withdrawn.has(event.note_number) and any i in 0..at {
-          notes[i].number == event.note_number
-            and notes[i].content == :happened(event.name, event.day, event.place)
-        })
+        == (not canceled.has(event.note_number) and any i in 0..at { notes[i].event() == event })
     }
 
-    if note.content is :happened(name, day, place) and not withdrawn.has(note.number) {
-      found.push(Event { name, day, note_number: note.number, place })
-    }
+    if not canceled.has(note.number) and note.event() is some(event) { found.push(event) }
   }
 
   found
@@ -186,15 +221,19 @@ pub proof fn lateness_is_ignored(late: [Note], on_time: [Note], event: Event) {
   claim events(late).has(event) == events(on_time).has(event)
 }
 
-pub fn withdrawn_numbers(notes: [Note]) -> Set<Int> {
+pub type Cancellation = withdrawn | corrected_by(number: Int)
+
+// Says what became of each note that no longer counts, by its number.
+pub fn cancellations(notes: [Note]) -> Map<Int, Cancellation> {
   claim every number: Int {
-    result.has(number) == any note in notes { note.content == :withdraws(number) }
+    result.has(number) == any note in notes { note.cancels() == number }
   }
 
-  var numbers = Set<Int>()
+  var found = Map<Int, Cancellation>()
   for note in notes {
-    if note.content is :withdraws(number) { numbers.add(number) }
+    if note.content is :withdraws(number) { found[number] = :withdrawn }
+    if note.content is :corrects(number, _, _, _) { found[number] = :corrected_by(note.number) }
   }
 
-  numbers
+  found
 }

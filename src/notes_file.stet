@@ -7,7 +7,8 @@ import ./mistake { Mistake }
 import ./notes { Content, Note, Notebook, Place, Vendor }
 import ./rules { Rules }
 
-// A row has either `event` and `happened`, or `withdraws`. A place is in the event's cell.
+// A row has `event` and `happened`, or `withdraws`. A correction has all three, since it withdraws
+// a note and says what it should have said. A place is in the event's cell.
 data Row {
   note: Int,
   recorded: time.Date,
@@ -48,7 +49,7 @@ fn read_rows(text: Str, rules: Rules) -> Notebook {
     var note = note_from(row, reader.line, rules)
 
     // Every note gets a place as it was first spelled, so every answer does.
-    if edit note.content is :happened(_, _, some(place)) {
+    if edit note.content is :happened(_, _, some(place)) | :corrects(_, _, _, some(place)) {
       place = copy spellings.get_or_insert(place.key, place)
     }
 
@@ -64,12 +65,18 @@ fn note_from(row: Row, line: Int, rules: Rules) -> Note {
   vendor = Vendor.named(row.vendor)
     else fail Mistake { line, message: "the vendor's name is blank, or can't be printed" }
   content: Content = match (row.event, row.happened, row.withdraws) {
-    (some(cell), some(date), none) => {
+    (some(cell), some(date), wrong) => {
       (event, place) = read_event(cell, line, rules)
-      :happened(event, date.day_number(), place)
+      match wrong {
+        some(number) => :corrects(number, event, date.day_number(), place)
+        none => :happened(event, date.day_number(), place)
+      }
     }
     (none, none, some(number)) => :withdraws(number)
-    else => fail Mistake { line, message: "fill in either event and happened, or just withdraws" }
+    else => fail Mistake {
+      line,
+      message: "fill in either event and happened, or just withdraws. A correction has all three",
+    }
   }
 
   Note {
@@ -134,22 +141,14 @@ fn addition(text: Str, note: Note) -> Text {
 }
 
 fn row_from(note: Note) -> Row {
-  row = Row {
+  event = note.event()
+  Row {
     note: note.number,
     recorded: calendar.date(note.recorded),
     vendor: note.vendor.name,
-    event: none,
-    happened: none,
-    withdraws: none,
+    event: event.map(told => notes.event_text(told.name, told.place)),
+    happened: event.map(told => calendar.date(told.day)),
+    withdraws: note.cancels(),
     remark: note.remark,
-  }
-
-  match note.content {
-    :happened(event, day, place) => Row {
-      ..row,
-      event: notes.event_text(event, place),
-      happened: calendar.date(day),
-    }
-    :withdraws(number) => Row { ..row, withdraws: number }
   }
 }

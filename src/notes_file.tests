@@ -35,8 +35,11 @@ fn expect_read_back(
 ) {
   vendor = Vendor.named(name) else return
   first = Note { number: 1, recorded, vendor, content: :happened(event, happened, place), remark }
-  second = Note { ..first, number: 2, content: :withdraws(1) }
-  expect parse(with_note(with_note("", first), second), office_rules).notes == [first, second]
+  other_day: Day = if happened == 0 { 1 } else { 0 }
+  for content in [Content.withdraws(1), Content.corrects(1, event, other_day, place)] {
+    second = Note { ..first, number: 2, content }
+    expect parse(with_note(with_note("", first), second), office_rules).notes == [first, second]
+  }
 }
 
 test "any note reads back the same" (name: Text, recorded: Day, happened: Day, remark: Text) {
@@ -65,15 +68,24 @@ fn mistake_in(row: Str) -> Text {
   "none"
 }
 
+const wrong_cells =
+  "fill in either event and happened, or just withdraws. A correction has all three"
+
 test mistake_in {
-  "2,1970-01-06,Bo,sold,1970-03-01,,"   => "none"
-  "3,1970-01-06,Bo,sold,1970-01-02,,"   => "3: this should be note 2"
-  "2,1970-01-06,Bo,slod,1970-01-02,,"   => "3: the rules have no event named slod"
-  "2,1970-01-06,Bo,sold,,,"             => "3: fill in either event and happened, or just withdraws"
-  "2,1970-01-06,Ana,sold,1970-01-02,1," => "3: fill in either event and happened, or just withdraws"
-  "2,1970-01-06, ,sold,1970-01-02,,"    => "3: the vendor's name is blank, or can't be printed"
-  "2,1970-02-30,Bo,sold,1970-01-02,,"   => "3: recorded: must be a date, such as 2026-01-02"
-  "2,1970-01-06,Bo"                     => "3: a row has a different number of cells than the header"
+  "2,1970-01-06,Bo,sold,1970-03-01,,"    => "none"
+  "3,1970-01-06,Bo,sold,1970-01-02,,"    => "3: this should be note 2"
+  "2,1970-01-06,Bo,slod,1970-01-02,,"    => "3: the rules have no event named slod"
+  "2,1970-01-06,Bo,sold,,,"              => "3: {wrong_cells}"
+  "2,1970-01-06,Ana,sold,,1,"            => "3: {wrong_cells}"
+  "2,1970-01-06,Ana,,1970-01-03,1,"      => "3: {wrong_cells}"
+  "2,1970-01-06,Ana,sold,1970-01-03,1,"  => "none"
+  "2,1970-01-06,Ana,sold,1970-01-02,1,"  => "3: neither the day nor the place of note 1 would change"
+  "2,1970-01-06,Ana,given,1970-01-03,1," => "3: note 1 tells of another event"
+  "2,1970-01-06,Bo,sold,1970-01-03,1,"   => "3: note 1 is about another vendor"
+  "2,1970-01-06,Ana,sold,1970-01-03,2,"  => "3: there's no note 2"
+  "2,1970-01-06, ,sold,1970-01-02,,"     => "3: the vendor's name is blank, or can't be printed"
+  "2,1970-02-30,Bo,sold,1970-01-02,,"    => "3: recorded: must be a date, such as 2026-01-02"
+  "2,1970-01-06,Bo"                      => "3: a row has a different number of cells than the header"
 }
 
 test "a row may name a place or leave it out, but only for an event that takes one" {

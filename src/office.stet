@@ -149,7 +149,7 @@ spec fn has_vendor(stays: [Stay], vendor: Vendor) -> Bool {
   any stay in stays { stay.vendor.key == vendor.key }
 }
 
-// Returns each place in a note that hasn't been withdrawn.
+// Returns each place in a note that hasn't been withdrawn or corrected.
 fn Office.named_places(self) -> List<Place> {
   var named = notes.events(@notes).filter_map(event => event.place).sorted_by(place => place.key)
   named.dedup_by(place => place.key)

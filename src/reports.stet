@@ -5,7 +5,7 @@ import ./clashes { Clash }
 import ./difference { Span }
 import ./impact { Change, Impact, Moves }
 import ./look_alikes
-import ./notes { Note, Vendor }
+import ./notes { Note, Place, Vendor }
 import ./office { Holding, Office, Standing }
 import ./periods { Cause, Period }
 import ./places { Stay }
@@ -106,10 +106,15 @@ pub fn clashes_in(office: Office) -> Text {
 
 pub fn notes_about(office: Office, vendor: Vendor) -> Text {
   listed = notes.about(office.notes, vendor)
-  withdrawn = notes.withdrawn_numbers(listed)
+  canceled = notes.cancellations(listed)
   var rows: List<List<Text>> = [["note", "recorded", "says", "remark"]]
   for note in listed {
-    mark = if withdrawn.has(note.number) { " [withdrawn]" } else { "" }
+    mark: Text = match canceled.get(note.number) {
+      some(:withdrawn) => " [withdrawn]"
+      some(:corrected_by(number)) => " [corrected by note {number}]"
+      none => ""
+    }
+
     rows.push(["{note.number}", "{date(note.recorded)}", content_text(note) + mark, note.remark])
   }
 
@@ -178,9 +183,14 @@ fn span_text(span: Span) -> Text {
 fn content_text(note: Note) -> Text {
   match note.content {
     :happened(event, day, place) =>
-      "{notes.event_text(event, place)} on {date(day)}{lateness_text(note.recorded - day)}"
+      dated_text(event, day, place) + lateness_text(note.recorded - day)
     :withdraws(number) => "note {number} was wrong"
+    :corrects(number, event, day, place) => "{dated_text(event, day, place)}{lateness_text(note.recorded - day)}, correcting note {number}"
   }
+}
+
+fn dated_text(event: Str, day: Day, place: Place?) -> Text {
+  "{notes.event_text(event, place)} on {date(day)}"
 }
 
 fn lateness_text(days_late: Int) -> Text {
