@@ -116,13 +116,7 @@ fn find_vendor(office: Office, name: Str) -> Vendor {
     else fail Refused { message: "no note about \"{name}\" was recorded by {date(office.today)}" }
 }
 
-fn record(
-  notes_source: Source,
-  rules: Rules,
-  request: Request,
-  remark: Str,
-  is_dry_run: Bool,
-) -> Text {
+fn record(notes_source: Source, rules: Rules, request: Request, is_dry_run: Bool) -> Text {
   claim if is_dry_run { io.update never called }
   claim if succeeds and not is_dry_run { io.update returned _ }
   claim never uses files except [files.read, io.update]
@@ -130,7 +124,7 @@ fn record(
 
   if is_dry_run {
     text = io.read_text(notes_source.path) catch io.Error { reason: :missing, .. } { "" }
-    (_, effect) = notes_source.with_request(text, rules, request, remark)
+    (_, effect) = notes_source.with_request(text, rules, request)
     return "{effect}\nThis was a dry run, so nothing was recorded.\n"
   }
 
@@ -140,11 +134,11 @@ fn record(
     claim if succeeds {
       (saved else []).utf8() is some(before)
         and result.utf8() is some(after)
-        and adds_one_note(after, before, rules, request, remark)
+        and adds_one_note(after, before, rules, request)
     }
 
     text = (saved else []).utf8() else fail io.error(notes_source.path, :not_utf8)
-    (longer, effect) = notes_source.with_request(text, rules, request, remark)
+    (longer, effect) = notes_source.with_request(text, rules, request)
     answer = effect
     longer.into_bytes()
   })
@@ -153,17 +147,11 @@ fn record(
 }
 
 // Returns the file's text with the new note, and what that note changes.
-fn Source.with_request(
-  self,
-  text: Str,
-  rules: Rules,
-  request: Request,
-  remark: Str,
-) -> (Text, Text) {
-  claim if succeeds { adds_one_note(result.0, text, rules, request, remark) }
+fn Source.with_request(self, text: Str, rules: Rules, request: Request) -> (Text, Text) {
+  claim if succeeds { adds_one_note(result.0, text, rules, request) }
 
   var book = @parse_notes(text, rules)
-  note = recording.record(edit book, rules, request, remark, today())
+  note = recording.record(edit book, rules, request, today())
   longer = notes_file.with_note(text, note)
   if not notes_file.reads_as(longer, rules, book) {
     fail Refused {
@@ -175,13 +163,13 @@ fn Source.with_request(
 }
 
 // Whether `longer` keeps all of `text`, and reads as the same notes and the one that was asked for.
-spec fn adds_one_note(longer: Str, text: Str, rules: Rules, request: Request, remark: Str) -> Bool {
+spec fn adds_one_note(longer: Str, text: Str, rules: Rules, request: Request) -> Bool {
   longer.starts_with(text)
     and notes_file.parse(text, rules) returns before
     and notes_file.parse(longer, rules) returns after
     and after.notes.size == before.notes.size + 1
     and before.notes.is_prefix_of(after.notes)
-    and request.is_met_by(after.notes[before.notes.size], remark)
+    and request.is_met_by(after.notes[before.notes.size])
 }
 
 fn run(options: Options) -> Text {
@@ -229,12 +217,13 @@ fn run(options: Options) -> Text {
         day: given.on?.day_number(),
         place: given.at,
         is_new_place: given.new_place,
+        remark: given.remark else "",
       }
 
-      record(notes_source, rules, :event(report), given.remark else "", given.dry_run)
+      record(notes_source, rules, :event(report), given.dry_run)
     }
     :withdraw(number, given) => {
-      record(notes_source, rules, :withdrawal(number), given.remark else "", given.dry_run)
+      record(notes_source, rules, :withdrawal(number, given.remark else ""), given.dry_run)
     }
   }
 }

@@ -4,7 +4,7 @@ import ./mistake { Refused }
 import ./notes { Content, Note, Notebook, Place, Vendor }
 import ./rules { Rules }
 
-pub type Request = event(Report) | withdrawal(number: Int)
+pub type Request = event(Report) | withdrawal(number: Int, remark: Text)
 
 // With no `day`, it happened today.
 pub data Report {
@@ -14,18 +14,20 @@ pub data Report {
   day: Day?,
   place: Text?,
   is_new_place: Bool,
+  remark: Text,
 }
 
 // Whether the note tells of what staff gave, and is filed under the vendor that they named.
-pub spec fn Request.is_met_by(self, note: Note, remark: Str) -> Bool {
-  note.remark == remark and match self {
+pub spec fn Request.is_met_by(self, note: Note) -> Bool {
+  match self {
     :event(report) => note.content is :happened(event, day, place)
       and event == report.event
       and day == (report.day else note.recorded)
       and is_named(place, report.place)
       and Vendor.named(report.vendor) is some(typed)
       and typed.key == note.vendor.key
-    :withdrawal(wrong) => note.content == :withdraws(wrong)
+      and note.remark == report.remark
+    :withdrawal(wrong, remark) => note.content == :withdraws(wrong) and note.remark == remark
   }
 }
 
@@ -34,23 +36,18 @@ spec fn is_named(place: Place?, given: Text?) -> Bool {
   Place.named(name) is some(typed) and place?.key == typed.key
 }
 
-pub fn record(
-  edit book: Notebook,
-  rules: Rules,
-  request: Request,
-  remark: Str,
-  today: Day,
-) -> Note {
+pub fn record(edit book: Notebook, rules: Rules, request: Request, today: Day) -> Note {
   // A note can't be backdated, so recording one never changes what was known on an earlier day.
   claim if succeeds {
     result.recorded == today and book.notes == (old book).notes + [result]
   }
 
-  claim if succeeds { request.is_met_by(result, remark) }
+  claim if succeeds { request.is_met_by(result) }
 
-  (vendor, content): (Vendor, Content) = match request {
-    :event(report) => (vendor_of(report, book), content_of(report, book, rules, today))
-    :withdrawal(wrong) => (book.note(wrong).vendor, :withdraws(wrong))
+  (vendor, content, remark): (Vendor, Content, Text) = match request {
+    :event(report) =>
+      (vendor_of(report, book), content_of(report, book, rules, today), report.remark)
+    :withdrawal(wrong, why) => (book.note(wrong).vendor, :withdraws(wrong), why)
   }
 
   note = Note { number: book.next_number(), recorded: today, vendor, content, remark }
