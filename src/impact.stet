@@ -3,7 +3,7 @@ import ./calendar { Day }
 import ./clashes { Clash }
 import ./difference { Span, days_only_in, includes }
 import ./noted
-import ./notes { Note, Notebook, Refusal, Vendor }
+import ./notes { Event, Note, Notebook, Refusal, Vendor }
 import ./places { Stay, has_stay }
 import ./rules { Condition, Rules }
 import ./timeline { Timeline, periods_of }
@@ -12,6 +12,7 @@ import ./timeline { Timeline, periods_of }
 // a correction of the place alone has none, though a period may now cite its number.
 pub data Impact {
   note: Note,
+  corrected: Event?,  // If the note is a correction, this is the event as it was.
   before: Timeline,
   after: Timeline,
   changes: List<Change>,
@@ -78,8 +79,13 @@ pub fn of_note(rules: Rules, book: Notebook, number: Int) -> Impact fails Refusa
   note = book.note(number)
   before = timeline.of_vendor(rules, book.notes[..number - 1], note.vendor)
   after = timeline.of_vendor(rules, book.notes[..number], note.vendor)
-  is_place_alone =
-    note.content is :corrects(wrong, _, day, _) and book.notes[wrong - 1].event()?.day == day
+  corrected = if note.content is :corrects(wrong, _, _, _) {
+    book.note(wrong).event()
+  } else {
+    none
+  }
+
+  is_place_alone = corrected is some(was) and was.day == note.event()?.day
   changes: List<Change> = if is_place_alone {
     []
   } else {
@@ -87,7 +93,7 @@ pub fn of_note(rules: Rules, book: Notebook, number: Int) -> Impact fails Refusa
   }
 
   moves = moves_between(rules, book.notes[..number - 1], book.notes[..number], note.vendor)
-  Impact { note, before, after, changes, moves }
+  Impact { note, corrected, before, after, changes, moves }
 }
 
 // Returns none if the vendor's places are the same.

@@ -10,7 +10,7 @@ import ./mistake { Mistake, Refused }
 import ./notes { Notebook, Vendor }
 import ./notes_file
 import ./office { Office, Standing }
-import ./recording { Report, Request }
+import ./recording { Correction, Report, Request }
 import ./reports
 import ./rules { Rules }
 import ./rules_parser
@@ -35,6 +35,7 @@ type Command =
   | notes(vendor: Text, Asking)  // list the notes about a vendor
   | effect(note: Int)  // show how a note changed the timeline when it was recorded
   | record(vendor: Text, event: Text, Recording)  // add a note, and show what it changes
+  | correct(note: Int, Correcting)  // mend a note's day or place, and show what that changes
   | withdraw(note: Int, Withdrawing)  // add a note that an earlier one was wrong
 
 data Recording {
@@ -44,6 +45,13 @@ data Recording {
   new_place: Bool,   // the place isn't one that `places` lists
   remark: Text?,     // anything else to keep with the note
   dry_run: Bool,     // show what the note would change, and don't add it
+}
+
+data Correcting {
+  on: time.Date?,   // the day that it really happened
+  at: Text?,        // the right place, if the event starts the condition that has one
+  new_place: Bool,  // the place isn't one that `places` lists
+  dry_run: Bool,    // show what would change, and don't correct it
 }
 
 data Withdrawing {
@@ -62,6 +70,7 @@ data Asking {
 
 Options is cli.Cli { command as "COMMAND" }
 Recording is cli.Cli { on as "--on DATE", at as "--at PLACE" }
+Correcting is cli.Cli { on as "--on DATE", at as "--at PLACE" }
 AskingAboutDay is cli.Cli { on as "--on DATE", known_on as "--known-on DATE" }
 Asking is cli.Cli { known_on as "--known-on DATE" }
 
@@ -159,7 +168,7 @@ fn Source.with_request(self, text: Str, rules: Rules, request: Request) -> (Text
     }
   }
 
-  (longer, reports.effect_of(impact.of_note(rules, book, note.number)))
+  (longer, reports.recorded(impact.of_note(rules, book, note.number)))
 }
 
 // Whether `longer` keeps all of `text`, and reads as the same notes and the one that was asked for.
@@ -169,7 +178,7 @@ spec fn adds_one_note(longer: Str, text: Str, rules: Rules, request: Request) ->
     and notes_file.parse(longer, rules) returns after
     and after.notes.size == before.notes.size + 1
     and before.notes.is_prefix_of(after.notes)
-    and request.is_met_by(after.notes[before.notes.size])
+    and request.is_met_by(after.notes[before.notes.size], before.notes)
 }
 
 fn run(options: Options) -> Text {
@@ -221,6 +230,16 @@ fn run(options: Options) -> Text {
       }
 
       record(notes_source, rules, :event(report), given.dry_run)
+    }
+    :correct(number, given) => {
+      correction = Correction {
+        number,
+        day: given.on?.day_number(),
+        place: given.at,
+        is_new_place: given.new_place,
+      }
+
+      record(notes_source, rules, :correction(correction), given.dry_run)
     }
     :withdraw(number, given) => {
       record(notes_source, rules, :withdrawal(number, given.remark else ""), given.dry_run)

@@ -529,6 +529,7 @@ table Concurrent | arguments: Str {
   sale           | "record Ana sold"
   newcomer       | "record Cy induction --new-vendor"
   withdrawal     | "withdraw 12"
+  correction     | "correct 12 --on 2026-11-05"
   reading        | "notes Ana"
 }
 
@@ -540,7 +541,8 @@ test "two commands at once act as if one ran after the other" (
 }
 
 test "whatever fails, a note is recorded whole or not at all" with scenarios {
-  with_example(() => check_all_or_nothing("withdraw 12", reads: ["notes Ana"]))
+  command = each("withdraw 12", "correct 3 --on 2026-10-06 --at library")
+  with_example(() => check_all_or_nothing(command, reads: ["notes Ana"]))
 }
 
 test "a reader that goes away ends the tool with 141" with scenarios {
@@ -866,6 +868,7 @@ table Giving     | arguments: Str {
   pier_to_di     | "record Di spot_given --at Pier --new-place"
   library_to_ana | "record Ana spot_given --at library"
   library_to_cy  | "record Cy spot_given --at library"
+  bo_to_pier     | "correct 4 --at pier --new-place"
   listing        | "clashes"
 }
 
@@ -939,6 +942,136 @@ test "a corrected note is withdrawn by its latest number, and no older one comes
     expect run_command("withdraw 5") == refused("note 5 was corrected by note 6")
     expect run_command("withdraw 6").exit_code == 0
     expect lines_of("timeline Bo")[4..] == ["spot never"]
+  })
+}
+
+test "correct mends a day, and shows just the difference" with scenarios {
+  with_example(() => {
+    known_before = run_command("timeline Ana --known-on 2027-02-28")
+    expect run_command("correct 5 --on 2026-10-29") == printed("""
+      Corrected for Ana: sold on 2026-10-29 (was sold on 2026-11-01)
+
+      spot
+        LOSES 2026-12-03 to 2026-12-05 (3 days)
+             first day   last day    started by           ended by
+        was  2026-10-05  2026-12-05  spot_given (note 3)  lapse, 14 days from 2026-11-01 plus 21 paused days
+        now  2026-10-05  2026-12-02  spot_given (note 3)  lapse, 14 days from 2026-10-29 plus 21 paused days
+
+      places
+        LOSES station steps, 2026-12-03 to 2026-12-05 (3 days)
+      """)
+    expect run_command("timeline Ana --known-on 2099-01-01") == printed("""
+      Ana, as known on 2099-01-01
+      condition       first day   last day    started by                ended by
+      badge           2026-10-01  2027-09-30  badge_issued (note 2)     lapse, 1 year from 2026-10-01
+      trial           2026-10-01  2026-10-28  induction (note 1)        lapse, 4 weeks from 2026-10-01
+      established     2026-10-29  no end      lapse of trial
+      agreed_absence  2026-11-04  2026-11-24  absence_agreed (note 12)  came_back (note 11)
+      spot            2026-10-05  2026-12-02  spot_given (note 3)       lapse, 14 days from 2026-10-29 plus 21 paused days
+
+      place          first day   last day
+      station steps  2026-10-05  2026-12-02
+      """)
+    expect run_command("timeline Ana --known-on 2027-02-28") == known_before
+    expect read_file("notes.csv")
+      == example_notes.utf8_lossy() + "13,2027-03-01,Ana,sold,2026-10-29,5,\n"
+  })
+}
+
+test "correct mends a place, keeps the remark, and forgets the misspelling" with scenarios {
+  rows = """
+    13,2026-11-28,Cy,badge_issued,2026-11-02,,
+    14,2026-11-28,Cy,spot_given at staton steps,2026-11-16,,told Jo
+    """
+  with_example(() => {
+    write_file("notes.csv", concat([example_notes, rows]))
+    expect run_command("correct 14 --at 'Station Steps'") == printed("""
+      Corrected for Cy: spot_given at station steps on 2026-11-16 (was spot_given at staton steps on 2026-11-16)
+
+      places
+        gains station steps, 2026-11-16 to 2026-11-29 (14 days)
+        LOSES staton steps, 2026-11-16 to 2026-11-29 (14 days)
+        CLASH with Ana at station steps, 2026-11-16 to 2026-11-29 (14 days)
+      """)
+    expect run_command("places --on 2026-11-20 --known-on 2099-01-01") == printed("""
+      Places on 2026-11-20, as known on 2099-01-01
+      place          held by
+      library        Bo
+      station steps  Ana, Cy (CLASH)
+      """)
+    expect run_command("notes Cy").stdout.ends_with(", correcting note 14   told Jo\n")
+    expect run_command("record Bo spot_given --at 'staton steps'") == refused(
+      "no note names the place staton steps any more. If that's spelled right, add --new-place"
+    )
+  })
+}
+
+test "a dry run of a correction leaves the notes alone" with scenarios {
+  with_example(() => {
+    expect run_command("correct 4 --on 2026-10-18 --dry-run") == printed("""
+      Corrected for Ana: sold on 2026-10-18 (was sold on 2026-10-19)
+      It changes nothing in the timeline.
+
+      This was a dry run, so nothing was recorded.
+      """)
+    expect read_file("notes.csv") == example_notes.utf8_lossy()
+  })
+}
+
+test "correct refuses a note that doesn't count, a bad place, or no change" with scenarios {
+  (arguments, message) = each(
+    ("0 --on 2026-11-11", "there's no note 0"),
+    ("13 --on 2026-11-11", "there's no note 13"),
+    ("9 --on 2026-11-11", "note 9 is already withdrawn"),
+    ("10 --on 2026-11-11", "note 10 is a withdrawal. To undo it, record the event again"),
+    ("5 --at library", "sold doesn't take a place"),
+    ("5 --on 2026-11-11 --new-place", "sold doesn't take a place"),
+    ("8 --on 2026-11-11 --new-place", "spot_given needs a place, so add --at PLACE"),
+    ("8 --on 2026-11-11 --at ''", "the place's name is blank, or can't be printed"),
+    ("8 --at pier", "no note names the place pier. If that's spelled right, add --new-place"),
+    ("3 --at LIBRARY --new-place", "there's already a place named library"),
+    ("8 --on 2026-11-10 --at Library", "neither the day nor the place of note 8 would change"),
+    ("8 --at Library", "neither the day nor the place of note 8 would change"),
+    ("5 --on 2026-11-01", "neither the day nor the place of note 5 would change"),
+    ("5", "neither the day nor the place of note 5 would change"),
+  )
+  dry_run = each("", " --dry-run")
+  with_example(() => {
+    expect run_command("correct {arguments}{dry_run}") == refused(message)
+    expect read_file("notes.csv") == example_notes.utf8_lossy()
+  })
+}
+
+test "a note can be corrected again, even back to a place that was forgotten" with scenarios {
+  with_example(() => {
+    expect run_command("correct 8 --on 2026-11-11 --at Pier --new-place").stdout.lines()[0]
+      == "Corrected for Bo: spot_given at Pier on 2026-11-11 (was spot_given at library on 2026-11-10)"
+    expect run_command("correct 8 --on 2026-11-12") == refused("note 8 was corrected by note 13")
+    expect run_command("correct 13 --at LIBRARY").stderr.contains("add --new-place")
+    expect run_command("correct 13 --at LIBRARY --new-place").stdout.lines()[0]
+      == "Corrected for Bo: spot_given at library on 2026-11-11 (was spot_given at Pier on 2026-11-11)"
+    expect lines_of("places --on 2026-11-11")[2..] == ["library bo", "station steps ana"]
+  })
+}
+
+test "a note with no place can be given another day without one, or be given one" with scenarios {
+  with_files(place_rules, restored_rows, () => {
+    expect run_command("correct 8 --on 2026-11-17").stdout.lines()[0]
+      == "Corrected for Di: spot_given on 2026-11-17 (was spot_given on 2026-11-16)"
+    expect run_command("correct 14 --at library") == printed("""
+      Corrected for Di: spot_given at library on 2026-11-17 (was spot_given on 2026-11-17)
+
+      places
+        gains library, 2026-11-17 to 2026-11-30 (14 days)
+        CLASH with Cy at library, 2026-11-28 to 2026-11-30 (3 days)
+      """)
+  })
+}
+
+test "mending a place shows no condition, even if another note starts it that day" with scenarios {
+  with_files(place_rules, restored_rows, () => {
+    expect run_command("record Di spot_given --on 2026-11-16 --at library").exit_code == 0
+    expect lines_of("correct 8 --at library")[1..] == ["it changes nothing in the timeline."]
   })
 }
 

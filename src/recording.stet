@@ -4,7 +4,7 @@ import ./mistake { Refused }
 import ./notes { Content, Note, Notebook, Place, Vendor }
 import ./rules { Rules }
 
-pub type Request = event(Report) | withdrawal(number: Int, remark: Text)
+pub type Request = event(Report) | withdrawal(number: Int, remark: Text) | correction(Correction)
 
 // With no `day`, it happened today.
 pub data Report {
@@ -17,8 +17,11 @@ pub data Report {
   remark: Text,
 }
 
+// Whatever isn't given stays as note `number` has it.
+pub data Correction { number: Int, day: Day?, place: Text?, is_new_place: Bool }
+
 // Whether the note tells of what staff gave, and is filed under the vendor that they named.
-pub spec fn Request.is_met_by(self, note: Note) -> Bool {
+pub spec fn Request.is_met_by(self, note: Note, earlier: [Note]) -> Bool {
   match self {
     :event(report) => note.content is :happened(event, day, place)
       and event == report.event
@@ -28,6 +31,15 @@ pub spec fn Request.is_met_by(self, note: Note) -> Bool {
       and typed.key == note.vendor.key
       and note.remark == report.remark
     :withdrawal(wrong, remark) => note.content == :withdraws(wrong) and note.remark == remark
+    :correction(given) => earlier.get(given.number - 1) is some(wrong)
+      and wrong.content is :happened(event, day, place) | :corrects(_, event, day, place)
+      and note.content is :corrects(number, name, on, named)
+      and number == given.number
+      and name == event
+      and on == (given.day else day)
+      and (if given.place is none { named == place } else { is_named(named, given.place) })
+      and note.vendor == wrong.vendor
+      and note.remark == wrong.remark
   }
 }
 
@@ -42,12 +54,16 @@ pub fn record(edit book: Notebook, rules: Rules, request: Request, today: Day) -
     result.recorded == today and book.notes == (old book).notes + [result]
   }
 
-  claim if succeeds { request.is_met_by(result) }
+  claim if succeeds { request.is_met_by(result, (old book).notes) }
 
   (vendor, content, remark): (Vendor, Content, Text) = match request {
     :event(report) =>
       (vendor_of(report, book), content_of(report, book, rules, today), report.remark)
     :withdrawal(wrong, why) => (book.note(wrong).vendor, :withdraws(wrong), why)
+    :correction(given) => {
+      wrong = book.note(given.number)
+      (wrong.vendor, corrected(given, book, rules), wrong.remark)
+    }
   }
 
   note = Note { number: book.next_number(), recorded: today, vendor, content, remark }
@@ -61,32 +77,43 @@ fn content_of(report: Report, book: Notebook, rules: Rules, today: Day) -> Conte
     fail Refused { message: "there's no event named \"{report.event}\". The rules have {names}" }
   }
 
-  :happened(report.event, report.day else today, place_of(report, book, rules))
+  place = place_of(report.event, report.place, report.is_new_place, book, rules)
+  :happened(report.event, report.day else today, place)
+}
+
+fn corrected(given: Correction, book: Notebook, rules: Rules) -> Content {
+  was = book.standing_event(given.number)
+  place = if given.place is none and not given.is_new_place {
+    was.place
+  } else {
+    place_of(was.name, given.place, given.is_new_place, book, rules)
+  }
+
+  :corrects(given.number, was.name, given.day else was.day, place)
 }
 
 // A misspelled place would hide a clash, so staff have to say when a place is new.
-fn place_of(report: Report, book: Notebook, rules: Rules) -> Place? {
-  if not rules.takes_place(report.event) {
-    if report.place is none and not report.is_new_place { return none }
+fn place_of(event: Str, given: Text?, is_new: Bool, book: Notebook, rules: Rules) -> Place? {
+  if not rules.takes_place(event) {
+    if given is none and not is_new { return none }
 
-    fail Refused { message: "{report.event} doesn't take a place" }
+    fail Refused { message: "{event} doesn't take a place" }
   }
 
-  name = report.place
-    else fail Refused { message: "{report.event} needs a place, so add --at PLACE" }
+  name = given else fail Refused { message: "{event} needs a place, so add --at PLACE" }
   typed = Place.named(name)
     else fail Refused { message: "the place's name is blank, or can't be printed" }
   first = book.notes.filter_map(note => note.place()).first_where(each => each.key == typed.key)
   place = first else typed
-  is_listed = notes.events(book.notes).any(event => event.place?.key == place.key)
-  if not is_listed and not report.is_new_place {
+  is_listed = notes.events(book.notes).any(each => each.place?.key == place.key)
+  if not is_listed and not is_new {
     when = if first is none { "" } else { " any more" }
     fail Refused {
       message: "no note names the place {place.name}{when}. If that's spelled right, add --new-place",
     }
   }
 
-  if is_listed and report.is_new_place {
+  if is_listed and is_new {
     fail Refused { message: "there's already a place named {place.name}" }
   }
 

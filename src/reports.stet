@@ -123,13 +123,24 @@ pub fn notes_about(office: Office, vendor: Vendor) -> Text {
 
 pub fn effect_of(effect: Impact) -> Text {
   note = effect.note
+  "Note {note.number} about {note.vendor.name}, recorded on {date(note.recorded)}: {content_text(note)}\n{changes_text(effect)}"
+}
+
+// The answer to the command that added the note.
+pub fn recorded(effect: Impact) -> Text {
+  (some(was), some(now)) = (effect.corrected, effect.note.event()) else return effect_of(effect)
+  right = dated_text(now.name, now.day, now.place)
+  wrong = dated_text(was.name, was.day, was.place)
+  "Corrected for {effect.note.vendor.name}: {right} (was {wrong})\n{changes_text(effect)}"
+}
+
+fn changes_text(effect: Impact) -> Text {
   var changes = ""
   for change in effect.changes { changes += change_text(change, effect) }
 
-  if effect.moves is some(moves) { changes += moves_text(moves, note.vendor) }
-  if changes.is_empty() { changes = "It changes nothing in the timeline.\n" }
+  if effect.moves is some(moves) { changes += moves_text(moves, effect.note.vendor) }
 
-  "Note {note.number} about {note.vendor.name}, recorded on {date(note.recorded)}: {content_text(note)}\n{changes}"
+  if changes.is_empty() { "It changes nothing in the timeline.\n" } else { changes }
 }
 
 fn change_text(change: Change, effect: Impact) -> Text {
