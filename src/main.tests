@@ -4,7 +4,7 @@ import server/scenarios {
   remove_file, run_command, start_command, write_file,
 }
 import unicode
-import ./model { DayChoice, Entry, Plan, State, Steps, Who }
+import ./model { DayChoice, Entry, Happening, Plan, Position, Spot, State, Steps, Who }
 import ./place_model { Case, Drawn }
 
 const example_rules: [u8] = embed "../example/rules.txt"
@@ -1208,13 +1208,16 @@ test "effect shows just the days that the model gains and loses" (drawn: [Plan; 
 fn arguments_for(entry: Entry, earlier: [Entry]) -> Text {
   flag = if earlier.any(each => each.who == entry.who) { "" } else { " --new-vendor" }
   match entry.says {
+    :tells(event) if entry.corrects is some(wrong) => "correct {wrong} --on {model.date(event.day)}"
     :tells(event) => "record {entry.who.name} {event.kind.name} --on {model.date(event.day)}{flag}"
     :withdraws(number) => "withdraw {number}"
   }
 }
 
-test "so do record and withdraw, with or without a dry run" (drawn: [Plan; 4], steps: Steps)
-    with scenarios {
+test "so do record, correct and withdraw, with or without a dry run" (
+  drawn: [Plan; 4],
+  steps: Steps,
+) with scenarios {
   (plans, entries) = (model.made_valid(drawn), model.entries(steps))
   with_office(
     plans,
@@ -1299,7 +1302,7 @@ test "effect ends with the places and clashes that the model's note changes" (dr
   )
 }
 
-test "so do record and withdraw" (drawn: Drawn) with scenarios {
+test "so do record, correct and withdraw" (drawn: Drawn) with scenarios {
   office = drawn.made_valid()
   with_case(
     Case { ..office, entries: [] },
@@ -1317,4 +1320,67 @@ test "so do record and withdraw" (drawn: Drawn) with scenarios {
       expect_places_block(arguments, office.effect_lines(at + 1))
     },
   )
+}
+
+// Picks one of the notes that stand, and gives it another day, another place, both or neither.
+data Mend { pick: Position, day: DayChoice?, spot: Spot? }
+
+// Returns all that's said of days and places, without the reasons, which cite notes by number.
+fn days_and_places(vendors: [Who]) -> List<Text> {
+  var lines = lines_of("clashes") + lines_of("places --on {model.date(12)}")
+  for who in vendors {
+    for line in lines_of("timeline {who.name}") {
+      lines.push(line.words().list().first_items(3).join(" "))
+    }
+  }
+
+  lines
+}
+
+test "corrections give the days and places of a file in which the notes were right all along" (
+  drawn: Drawn,
+  mends: [Mend; 4],
+) with scenarios {
+  office = drawn.made_valid()
+  with_case(office, () => {
+    // These are the notes that stand, as if nothing had ever been wrong, and each one's number.
+    var numbers = List.filled_by(office.entries.size, at => at + 1)
+    numbers.retain(number => model.stands(office.entries, number - 1))
+    var right = numbers.map(number => Entry { ..office.entries[number - 1], corrects: none })
+    if right.is_empty() { return }
+
+    var note_count = office.entries.size
+    for mend in mends {
+      at = mend.pick % right.size
+      :tells(was) = right[at].says else panic("a note that stands tells of an event")
+      var arguments = "correct {numbers[at]}", mended = right[at]
+      if mend.day is some(day) {
+        arguments += " --on {model.date(day)}"
+        mended.says = :tells(Happening { ..was, day })
+      }
+
+      if mend.spot is some(spot) and office.takes_spot(was.kind) {
+        arguments += " --at {spot.name}"
+        if not model.is_named(spot, right) { arguments += " --new-place" }
+        mended.spot = spot
+      }
+
+      if mended == right[at] {
+        saved = read_file("notes.csv")
+        expect run_command(arguments).exit_code == 1 and read_file("notes.csv") == saved
+        continue
+      }
+
+      lines = lines_of(arguments)
+      if mended.says == right[at].says { expect not lines.any(line => line.contains("started by")) }
+      right[at] = mended
+      note_count += 1
+      numbers[at] = note_count
+    }
+
+    vendors = Who.all.filter(who => right.any(entry => entry.who == who))
+    corrected = days_and_places(vendors)
+    write_file("notes.csv", model.notes_text(right))
+    expect corrected == days_and_places(vendors)
+  })
 }

@@ -248,13 +248,15 @@ pub type Spot = bridge | market | pier
 pub type Pick = Int where 0 <= it < 8
 pub type Says = tells(Happening) | withdraws(number: Int)
 
-// A note. It's numbered by its place in a list, from 1.
-pub data Entry { who: Who, recorded: Int, says: Says, spot: Spot? = none }
+// A note. It's numbered by its place in a list, from 1. A correction tells what the note that it
+// `corrects` should have.
+pub data Entry { who: Who, recorded: Int, says: Says, spot: Spot? = none, corrects: Int? = none }
 
-// A step adds a note after some days. If it names an earlier note that can be withdrawn, it does
-// that instead.
-pub data Step { who: Who, happening: Happening, wait: Slot, withdrawing: Pick? }
-pub type Steps = [Step; 15]
+// A step adds a note after some days. If it names an earlier note that can be withdrawn, or moved
+// to the step's day, it does that instead.
+pub data Step { who: Who, happening: Happening, wait: Slot, withdrawing: Pick?, moving: Position? }
+pub type Steps = [Step; 18]
+pub type Position = Int where 0 <= it < 18
 
 pub fn entries(steps: [Step]) -> List<Entry> {
   var made = List<Entry>(), recorded = 0
@@ -262,6 +264,13 @@ pub fn entries(steps: [Step]) -> List<Entry> {
     recorded += step.wait
     if step.withdrawing is some(at) and made.get(at) is some(wrong) and stands(made, at) {
       made.push(Entry { who: wrong.who, recorded, says: :withdraws(at + 1) })
+    } else if step.moving is some(at)
+        and made.get(at) is some(wrong)
+        and stands(made, at)
+        and wrong.says is :tells(was)
+        and was.day != step.happening.day {
+      says = Says.tells(Happening { ..was, day: step.happening.day })
+      made.push(Entry { who: wrong.who, recorded, says, corrects: at + 1 })
     } else {
       made.push(Entry { who: step.who, recorded, says: :tells(step.happening) })
     }
@@ -271,7 +280,8 @@ pub fn entries(steps: [Step]) -> List<Entry> {
 }
 
 pub fn stands(all: [Entry], at: Int) -> Bool {
-  all[at].says is :tells(_) and not all.any(entry => entry.says == :withdraws(at + 1))
+  all[at].says is :tells(_)
+    and not all.any(entry => entry.says == :withdraws(at + 1) or entry.corrects == at + 1)
 }
 
 pub fn is_named(spot: Spot, all: [Entry]) -> Bool {
@@ -296,8 +306,9 @@ pub fn notes_text(all: [Entry]) -> Text {
     name = if at % 2 == 0 { Text(entry.who.name) } else { entry.who.name.upper_ascii() }
     var place = if entry.spot is some(spot) { " at {spot.name}" } else { "" }
     if at % 3 == 1 { place = place.upper_ascii().replace(" AT ", " at ") }
+    wrong: Text = if entry.corrects is some(number) { "{number}" } else { "" }
     says = match entry.says {
-      :tells(happening) => "{happening.kind.name}{place},{date(happening.day)},"
+      :tells(happening) => "{happening.kind.name}{place},{date(happening.day)},{wrong}"
       :withdraws(number) => ",,{number}"
     }
 

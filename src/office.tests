@@ -15,13 +15,14 @@ fn days_of(who: Who, office: Office) -> List<List<(Int, Int)>> {
     .map((_, held) => held.list.map(period => (Int(period.from), Int(period.until))))
 }
 
-// Records the notes a day apart, in any order that has each withdrawal after its note.
+// Records the notes a day apart, in any order that has each withdrawal or correction after its
+// note.
 fn shuffled(entries: [Entry]) -> List<Entry> {
   var made = List<Entry>(), new_numbers = Map<Int, Int>()
   while made.size < entries.size {
     ready = List.filled_by(entries.size, at => at + 1).filter(number => {
       not new_numbers.has(number) and match entries[number - 1].says {
-        :tells(_) => true
+        :tells(_) => entries[number - 1].corrects.map(wrong => new_numbers.has(wrong)) else true
         :withdraws(wrong) => new_numbers.has(wrong)
       }
     })
@@ -29,6 +30,7 @@ fn shuffled(entries: [Entry]) -> List<Entry> {
     number = ready[Sim.below(ready.size)]
     var entry = Entry { ..entries[number - 1], recorded: made.size }
     if entry.says is :withdraws(wrong) { entry.says = :withdraws(new_numbers[wrong]) }
+    entry.corrects = entry.corrects.map(wrong => new_numbers[wrong])
     made.push(entry)
     new_numbers[number] = made.size
   }

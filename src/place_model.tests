@@ -1,7 +1,7 @@
 // Adds places to the model, one day at a time. It too shares no code with the program.
 import ./model { Entry, Kind, Plan, Scale, Slot, Spot, Steps, Who }
 
-pub data Drawn { plans: [Plan; 4], placed: Slot, steps: Steps, spots: [Spot?; 15] }
+pub data Drawn { plans: [Plan; 4], placed: Slot, steps: Steps, spots: [Spot?; 18] }
 
 // The condition at `placed` has a place.
 pub data Case { plans: List<Plan>, placed: Slot, entries: List<Entry> }
@@ -15,7 +15,13 @@ pub fn Drawn.made_valid(self) -> Case {
 
   for at in 0..made.entries.size {
     if made.entries[at].says is :tells(event) and made.takes_spot(event.kind) {
-      made.entries[at].spot = @spots[at]
+      kept = if made.entries[at].corrects is some(wrong) {
+        made.entries[wrong - 1].spot
+      } else {
+        none
+      }
+
+      made.entries[at].spot = @spots[at] else kept
     }
   }
 
