@@ -71,6 +71,18 @@ try_shape 1 300000 backwards
 try_shape 1000 3000 oldest
 try_shape 1 3000 newest
 
+# One note is corrected over and over, between the 2nd and the 1st of a month.
+awk 'BEGIN {
+  print "note,recorded,vendor,event,happened,withdraws,remark"
+  for (note = 1; note <= 300000; note++) {
+    printf "%d,2020-01-01,Ana,given,2020-01-0%d,%s,\n", note, note % 2 + 1, note == 1 ? "" : note - 1
+  }
+}' > notes.csv
+"$PROGRAM" correct 300000 --on 2020-01-03 > out
+grep -qF 'gains 2020-01-15 to 2020-01-16 (2 days)' out
+"$PROGRAM" notes Ana > out
+test "$(grep -cF '[corrected by note ' out)" = 300000
+
 # Every note is about another vendor, and their names look alike in pairs.
 awk 'BEGIN {
   print "note,recorded,vendor,event,happened,withdraws,remark"

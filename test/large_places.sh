@@ -47,6 +47,8 @@ expect_count 300000 '^p[0-9]'
 expect_count 299997 ' nobody$'
 "$PROGRAM" record v0 given --on 1001-01-02 --at pier --new-place > out
 expect_count 3 '^  LOSES p'
+"$PROGRAM" correct 300001 --on 1001-01-03 --at p0 > out
+expect_count 1 '^  LOSES pier, '
 
 # Three vendors share one place, month after month.
 write_notes 3 1 3
@@ -59,3 +61,5 @@ expect_count 2 '^  no clash now with '
 write_notes 300000 1 300000
 "$PROGRAM" effect 300000 > out
 expect_count 299999 '^  CLASH with '
+"$PROGRAM" correct 300000 --at pier --new-place > out
+expect_count 299999 '^  no clash now with '

@@ -42,6 +42,12 @@ expect_text out '21 notes'
 expect_exit 0 "$PROGRAM" timeline Ana
 expect_text out 'spot       2020-01-01  2020-02-11'
 
+# Ten people correct one note at once, and only the first does.
+for day in $(seq 10 19); do "$PROGRAM" correct 1 --on "2019-12-$day" > "race.$day" 2>&1 & done
+wait
+test "$(cat race.* | grep -c '^Corrected for Ana')" = 1
+test "$(cat race.* | grep -c 'note 1 was corrected by note 22')" = 9
+
 expect_exit 1 "$PROGRAM" timeline Bo
 expect_exit 2 "$PROGRAM" check --notes missing
 expect_text err 'no such file or folder'
