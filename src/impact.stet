@@ -87,6 +87,7 @@ pub fn of_note(rules: Rules, book: Notebook, number: Int) -> Impact fails Refusa
 
   is_place_alone = corrected is some(was) and was.day == note.event()?.day
   changes: List<Change> = if is_place_alone {
+    proof noted.corrected_place_changes_no_condition(rules, book, number)
     []
   } else {
     changes_between(before, after, rules.conditions)

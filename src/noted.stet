@@ -214,3 +214,27 @@ pub proof fn places_change_no_condition(rules: Rules, a: [Note], b: [Note], vend
 
   meaning.only_what_happened_matters(rules.conditions, events(a, vendor), events(b, vendor))
 }
+
+// A correction that keeps the day changes no day of any condition.
+pub proof fn corrected_place_changes_no_condition(rules: Rules, book: Notebook, number: Int) {
+  require 1 <= number <= book.notes.size
+  require book.notes[number - 1].content is :corrects(wrong, _, day, _)
+    and book.notes[wrong - 1].event()?.day == day
+
+  spec before = book.notes[..number - 1]
+  spec after = book.notes[..number]
+  spec vendor = book.notes[number - 1].vendor
+  claim give_same_days(rules, before, after, vendor)
+
+  prove every event: Text {
+    every day: Int {
+      stands(before, vendor, event, day) == stands(after, vendor, event, day)
+    }
+  }
+
+  meaning.only_what_happened_matters(
+    rules.conditions,
+    events(before, vendor),
+    events(after, vendor),
+  )
+}

@@ -87,6 +87,18 @@ pub type Notebook { pub readonly notes: List<Note> = [], canceled: Set<Int> = Se
       1 <= number <= at and @notes[number - 1].vendor.key == note.vendor.key
     }
   }
+  // No note is canceled twice, so two corrections can't make two events out of one.
+  claim every i in 0..@notes.size {
+    every j in i + 1..@notes.size {
+      @notes[i].cancels() is none or @notes[i].cancels() != @notes[j].cancels()
+    }
+  }
+  // A correction tells of the same event as the note that it corrects.
+  claim every note in @notes {
+    if note.content is :corrects(number, event, _, _) {
+      @notes.get(number - 1) is some(wrong) and wrong.event()?.name == event
+    }
+  }
 
 pub type Refusal =
   | wrong_number(expected: Int)
