@@ -1,7 +1,7 @@
 // What the rules mean for a vendor, given the office's notes. Like src/meaning.stet, it's only for
 // claims.
 import ./meaning { happened, happened_at }
-import ./notes { Event, Note, Notebook, Vendor }
+import ./notes { Event, Note, Notebook, Place, Vendor }
 import ./rules { Rules }
 
 // Whether a note about this vendor tells of the event on that day, and hasn't been withdrawn or
@@ -237,4 +237,69 @@ pub proof fn corrected_place_changes_no_condition(rules: Rules, book: Notebook, 
     events(before, vendor),
     events(after, vendor),
   )
+}
+
+// Whether `right` has the notes of `before`, but with this day and place in note `number`.
+pub spec fn is_put_right(
+  right: [Note],
+  before: [Note],
+  number: Int,
+  day: Int,
+  place: Place?,
+) -> Bool {
+  right.size == before.size and every at, note in before {
+    if note.number != number {
+      right[at] == note
+    } else {
+      right[at] == Note { ..note, content: right[at].content }
+        and right[at].cancels() == note.cancels()
+        and right[at].event() is some(event)
+        and event.name == note.event()?.name
+        and event.day == day
+        and event.place == place
+    }
+  }
+}
+
+// If note `number` is a correction, then with it every vendor has just the days and places that
+// they'd have with no correction, if the note that it corrects had been right.
+pub proof fn correction_is_as_if_right(
+  rules: Rules,
+  book: Notebook,
+  number: Int,
+  right: [Note],
+  vendor: Vendor,
+) {
+  require 1 <= number <= book.notes.size
+  require book.notes[number - 1].content is :corrects(wrong, _, day, place)
+    and is_put_right(right, book.notes[..number - 1], wrong, day, place)
+
+  spec corrected = book.notes[..number]
+  claim give_same_days(rules, corrected, right, vendor)
+  claim give_same_places(rules, corrected, right, vendor)
+
+  // The correction counts in place of the note that it corrects, and the others count as they did.
+  spec correction = book.notes[number - 1]
+  spec at_fault = (correction.cancels() else 0) - 1
+  prove counts(correction, corrected, vendor) == counts(right[at_fault], right, vendor)
+  prove every at, note in right {
+    counts(corrected[at], corrected, vendor) == (at != at_fault and counts(note, right, vendor))
+  }
+
+  prove every event: Text {
+    every day: Int {
+      stands(corrected, vendor, event, day) == stands(right, vendor, event, day)
+    }
+  }
+
+  prove every event: Text, place: Text, day: Int {
+    stands_at(corrected, vendor, event, place, day) == stands_at(right, vendor, event, place, day)
+  }
+
+  meaning.only_what_happened_matters(
+    rules.conditions,
+    events(corrected, vendor),
+    events(right, vendor),
+  )
+  meaning.only_what_was_named_matters(rules, events(corrected, vendor), events(right, vendor))
 }

@@ -93,10 +93,12 @@ pub type Notebook { pub readonly notes: List<Note> = [], canceled: Set<Int> = Se
       @notes[i].cancels() is none or @notes[i].cancels() != @notes[j].cancels()
     }
   }
-  // A correction tells of the same event as the note that it corrects.
+  // A correction tells of the same event as the note that it corrects, on another day or elsewhere.
   claim every note in @notes {
-    if note.content is :corrects(number, event, _, _) {
-      @notes.get(number - 1) is some(wrong) and wrong.event()?.name == event
+    if note.content is :corrects(number, event, day, place) {
+      @notes.get(number - 1)?.event() is some(was)
+        and was.name == event
+        and (was.day != day or was.place?.key != place?.key)
     }
   }
 
