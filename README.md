@@ -47,12 +47,13 @@ Ana seemed to have lost her spot in November, until word came that her absence h
 | `standing record Bo absence_agreed --on 2026-11-20 --remark "told Jo"` | Adds a note, recorded today, and shows its effect |
 | `standing record Cy induction --new-vendor` | Adds the first note about a vendor |
 | `standing record Bo spot_given --at "station steps"` | Adds a note that names a place. One that `places` doesn't list needs `--new-place` |
+| `standing correct 5 --on 2026-10-29` | Mends the day of note 5, or with `--at` its place, and shows the difference |
 | `standing withdraw 13` | Adds a note that note 13 was wrong, and shows its effect |
 | `standing check` | Looks for mistakes in both files, and points out vendors whose names look alike |
 
 `status`, `timeline`, `places`, `clashes` and `notes` take `--known-on DATE`, which ignores everything
-that was recorded after that date. `record` and `withdraw` take `--dry-run`. `--rules` and `--notes`
-name other files.
+that was recorded after that date. `record`, `correct` and `withdraw` take `--dry-run`. `--rules` and
+`--notes` name other files.
 The exit code is 1 for a mistake in a file or a refusal, and 2 for a bad command line or a file that
 can't be read or saved. It's 3 if the command did its work, but couldn't print the answer.
 
@@ -65,6 +66,32 @@ or saving it will lose their notes. Another spelling makes another vendor, so th
 
 They stay separate vendors until you spell their rows alike. Other misspellings, such as Ana and Anna,
 aren't found, so also look through `standing status` for anyone who's listed twice.
+
+## Mending a day or a place
+
+Use `correct`, with `--on`, `--at` or both. Whatever you don't give stays, including the remark:
+
+    $ standing correct 5 --on 2026-10-29
+    Corrected for Ana: sold on 2026-10-29 (was sold on 2026-11-01)
+
+    spot
+      LOSES 2026-12-03 to 2026-12-05 (3 days)
+           first day   last day    started by           ended by
+      was  2026-10-05  2026-12-05  spot_given (note 3)  lapse, 14 days from 2026-11-01 plus 21 paused days
+      now  2026-10-05  2026-12-02  spot_given (note 3)  lapse, 14 days from 2026-10-29 plus 21 paused days
+
+    places
+      LOSES station steps, 2026-12-03 to 2026-12-05 (3 days)
+
+`--at` and `--new-place` work as they do for `record`. A correction is refused if it would change
+neither the day nor the place, or if the note is withdrawn or is a withdrawal. For the wrong vendor or
+event, `withdraw` the note and `record` the right one.
+
+The correction is a new note, and `standing notes` marks the old one `[corrected by note 13]`. Use that
+new number to correct it again or withdraw it. Its row has the right event and day, and the old note's
+number under `withdraws`:
+
+    13,2027-01-07,Ana,sold,2026-10-29,5,
 
 ## The rules
 
@@ -122,23 +149,23 @@ recorded, nobody loses anything, and the exit code is 0. Say that Bo was given A
 `clashes` then lists those days, and `places` marks them with `(CLASH)`. A note that clears a clash
 says `no clash now with Ana at station steps`, and gives the days.
 
-**To name a spot that's already held,** add `has a place` to your rules, and record the start again
-with `--on` the day that it first happened. `standing timeline` gives that as the period's first day:
+**To name a spot that's already held,** add `has a place` to your rules, and correct the note that gave
+it. `standing timeline` has its number under "started by". No period changes, so the effect has only a
+`places` block:
 
-    standing record Di spot_given --on 2026-10-05 --at "market gate" --new-place
-
-A second start on the same day doesn't extend the claim, so the effect has only a `places` block, as
-`--dry-run` will show. Without `--on`, it would be a start today, which renews the claim.
+    standing correct 21 --at "market gate" --new-place
 
 **A misspelled place hides a clash,** since it's another place. Places match as vendors' names do,
 whatever their case and spacing, but `check` doesn't look for ones that are alike. So think twice
 before you add `--new-place`, and look through `standing places` for any that's listed twice. To mend
-one, withdraw its note and record it again with `--on` the same day.
+one, `correct` its note with `--at`. Once a place's notes are all corrected or withdrawn, `places` no
+longer lists it, and it needs `--new-place` again. It keeps its first spelling.
 
 ## Limits
 
 - The rules aren't dated. Editing them can change answers about the past, even with `--known-on`.
-- A wrong note is withdrawn, not erased. It stays in the file, and in what was known until then.
+- A wrong note is corrected or withdrawn, not erased. It stays in the file, and in what was known until
+  then.
 - A mistake in any row, or in the rules, stops every command, even one about an earlier date. So an
   event that any note uses has to stay in the rules. Once a note names a place, so do `has a place`
   and that event's `starts on` line.
@@ -160,7 +187,7 @@ and notes as they were read, and stop before an answer is put into words. They d
 Proved, for all rules and notes:
 - A vendor's timeline has exactly the days and the lapses that those definitions give, with each
   condition following its own lines. It comes from all of that vendor's notes that haven't been
-  withdrawn, and from nobody else's.
+  withdrawn or corrected, and from nobody else's.
 - A condition's periods never overlap. It begins only with a start, and stops only with an end or a
   stated lapse. It never lapses early or on a paused day. A month or a year runs to the same day of
   the later month, or to its last day if it's too short.
@@ -177,6 +204,10 @@ Proved, for all rules and notes:
 - `clashes` has a pair of vendors, a place and a day exactly if both have that place on that day.
 - A note's effect has exactly the days at a place, and the days of a clash, that come or go with it,
   whoever they concern.
+- Just after a correction, every vendor has the days and places that they'd have if the note had been
+  right. A correction of the place alone changes no day of any condition.
+- A correction keeps the note's vendor and event, and changes its day or its place. No note is
+  corrected once it has been withdrawn or corrected, and nor is a withdrawal.
 - Naming places in the notes, or naming others, changes no day of any condition.
 - Noting an event never costs a day of a condition that the event can only help, as rule 5 in
   [NOTES.md](NOTES.md) defines that. Other conditions can lose days, such as one that starts when a
@@ -184,18 +215,22 @@ Proved, for all rules and notes:
 - Rules that are accepted never define a condition twice, or name one that isn't above.
 - If `record` or `withdraw` succeeds, and isn't a dry run, it has saved one new note. That has the
   vendor, the event, its day and any place (or the note to withdraw), and the remark that were asked for.
+- If `correct` succeeds, and isn't a dry run, it has saved one new note, which corrects the one that
+  was asked for. It has the day and the place that were given, and the rest as that note had it.
 - A file is only ever written to add a note. That keeps all of its old text, and a dry run writes none.
 
 Checked on every call:
-- Before `record` or `withdraw` saves, it reads the new text back, and refuses unless that has the old
-  notes unchanged and then the new one. It's proved that no save gets past this check. That a good
-  note always passes it is only tested, on generated layouts of the file.
+- Before `record`, `correct` or `withdraw` saves, it reads the new text back, and refuses unless that
+  has the old notes unchanged and then the new one. It's proved that no save gets past this check. That
+  a good note always passes it is only tested, on generated layouts of the file.
 
 Only tested:
 - Reading both files, passing on the vendor, dates and note that the command line asks about, and
-  printing the answer. What `status`, `timeline`, `effect`, `record` and `withdraw` print is compared
-  with a separate day-by-day model, on generated rules and notes with lapses in days. The periods are
-  also compared with it for lapses in weeks, months and years.
+  printing the answer. What `status`, `timeline`, `effect`, `record`, `correct` and `withdraw` print is
+  compared with a separate day-by-day model, on generated rules and notes with lapses in days. The
+  periods are also compared with it for lapses in weeks, months and years.
+- That a good correction is accepted, and that one of the place alone shows no condition's block. After
+  several corrections, the days and places are compared with those of a file that was right all along.
 - Which spellings are the same vendor, which ones `check` says look alike, that a note gets today's
   date, that `status` lists each vendor once and in order, the reasons given for a period, and the
   rest of each answer's wording.
@@ -208,7 +243,8 @@ Only tested:
   matter aren't. The pairs of lines are compared with a model that tries every kind of day.
 - That by the example's rules, an agreed absence or a sale can only help every condition, and a
   vendor has no badge, trial, established standing or spot on the day of a bar.
-- That a note is saved whole or not at all after a crash or a power cut, and that none is lost when
-  several people record at once.
+- That a note or a correction is saved whole or not at all after a crash or a power cut, that a refusal
+  leaves the file alone, and that no note is lost when several people record or correct at once.
 - That every command works on 300,000 notes within seconds, even if half of them are withdrawals, or
-  each names a place. `clashes` has a row for each pair, so it grows with the square of a place's crowd.
+  each names a place. So do `correct` and `notes` if each corrects the last. `clashes` has a row for
+  each pair, so it grows with the square of a place's crowd.
