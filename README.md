@@ -180,25 +180,27 @@ longer lists it, and it needs `--new-place` again. It keeps its first spelling.
 
 ## What's proved, and what's tested
 
-[src/meaning.stet](src/meaning.stet) says what the table above means and who has which place, one day
+[src/meaning.stet](src/meaning.stet) says what the rules' lines mean and who has which place, one day
 at a time, and [src/noted.stet](src/noted.stet) says which notes count. The proofs start from the rules
 and notes as they were read, and stop before an answer is put into words. They don't rule out a crash.
+It's only tested that options such as `--dry-run` and `--known-on` reach the proved code, and which
+spellings are the same vendor or place.
 
 Proved, for all rules and notes:
 - A vendor's timeline has exactly the days and the lapses that those definitions give, with each
   condition following its own lines. It comes from all of that vendor's notes that haven't been
   withdrawn or corrected, and from nobody else's.
 - A condition's periods never overlap. It begins only with a start, and stops only with an end or a
-  stated lapse. It never lapses early or on a paused day. A month or a year runs to the same day of
-  the later month, or to its last day if it's too short.
+  stated lapse. It never lapses early or on a paused day. A month from March 10 is over when April 10
+  begins, and one from March 31 when April 30 begins. A year is twelve months.
 - On a day when an `always ends` line applies, the condition doesn't hold, whatever else is noted.
 - The same notes give the same days and the same places, however late and in whatever order they were
   recorded.
 - The notes that count as known on a date are exactly those recorded by then.
 - `status` has an answer for every vendor. It's the timeline's answer, and "as known then" is what the
   notes recorded by that day would say alone.
-- A note's effect compares the notes before it with those and the note itself. The gains are exactly
-  the days that are held only with it, and the losses those that are held only without it.
+- A note's effect compares the vendor's days just before it was recorded with those just after. The
+  gains are exactly the days that are held only with it, and the losses those held only without it.
 - A vendor's places have exactly the days that the definition gives, and each place that `places` lists
   has exactly the vendors who have it on that day.
 - `clashes` has a pair of vendors, a place and a day exactly if both have that place on that day.
@@ -206,29 +208,27 @@ Proved, for all rules and notes:
   whoever they concern.
 - Just after a correction, every vendor has the days and places that they'd have if the note had been
   right. A correction of the place alone changes no day of any condition.
-- A correction keeps the note's vendor and event, and changes its day or its place. No note is
-  corrected once it has been withdrawn or corrected, and nor is a withdrawal.
+- A correction keeps the note's vendor and event, and changes its day or its place. A withdrawal can't
+  be corrected, and nor can a note that's already withdrawn or corrected.
 - Naming places in the notes, or naming others, changes no day of any condition.
 - Noting an event never costs a day of a condition that the event can only help, as rule 5 in
   [NOTES.md](NOTES.md) defines that. Other conditions can lose days, such as one that starts when a
-  paused trial lapses.
+  paused trial lapses. Correcting or withdrawing a note can cost days of any condition.
 - Rules that are accepted never define a condition twice, or name one that isn't above.
-- If `record` or `withdraw` succeeds, and isn't a dry run, it has saved one new note. That has the
-  vendor, the event, its day and any place (or the note to withdraw), and the remark that were asked for.
-- If `correct` succeeds, and isn't a dry run, it has saved one new note, which corrects the one that
-  was asked for. It has the day and the place that were given, and the rest as that note had it.
-- A file is only ever written to add a note. That keeps all of its old text, and a dry run writes none.
+- A file is only written to add a note, and keeps all of its old text. A dry run writes nothing.
 
 Checked on every call:
-- Before `record`, `correct` or `withdraw` saves, it reads the new text back, and refuses unless that
-  has the old notes unchanged and then the new one. It's proved that no save gets past this check. That
-  a good note always passes it is only tested, on generated layouts of the file.
+- If `record`, `correct` or `withdraw` succeeds, and isn't a dry run, the saved file has the old notes
+  unchanged and then just the one that was asked for. A correction has the day and the place that were
+  given, and the rest as the wrong note had it, apart from any columns of your own.
+- To check that, the command reads the new text back before it saves, and refuses if anything differs.
+  It's proved that no save skips this check. That a good note always passes it is only tested.
 
 Only tested:
-- Reading both files, passing on the vendor, dates and note that the command line asks about, and
-  printing the answer. What `status`, `timeline`, `effect`, `record`, `correct` and `withdraw` print is
-  compared with a separate day-by-day model, on generated rules and notes with lapses in days. The
-  periods are also compared with it for lapses in weeks, months and years.
+- Reading both files, passing on what the command line gives, and printing the answer. What `status`,
+  `timeline`, `effect`, `record`, `correct` and `withdraw` print is compared with a separate day-by-day
+  model, on generated rules and notes with lapses in days. The periods are also compared with it for
+  lapses in weeks, months and years.
 - That a good correction is accepted, and that one of the place alone shows no condition's block. After
   several corrections, the days and places are compared with those of a file that was right all along.
 - Which spellings are the same vendor, which ones `check` says look alike, that a note gets today's
@@ -239,8 +239,9 @@ Only tested:
   about places, apart from `notes`, is compared with the model too.
 - Which spellings are the same place and which is shown, when a place is needed or refused, and that
   the line `has a place` leaves the conditions as they were.
-- That a line which is undone every time by the same trigger is refused, and that lines which both
-  matter aren't. The pairs of lines are compared with a model that tries every kind of day.
+- That a start or an end which is undone every time by the same trigger is refused, and that lines
+  which both matter aren't. The pairs of lines are compared with a model that tries every kind of day.
+  A `renews` line that's undone every time is accepted.
 - That by the example's rules, an agreed absence or a sale can only help every condition, and a
   vendor has no badge, trial, established standing or spot on the day of a bar.
 - That a note or a correction is saved whole or not at all after a crash or a power cut, that a refusal
