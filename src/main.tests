@@ -21,6 +21,8 @@ fn refused(message: Str) -> CommandResult {
   CommandResult { exit_code: 1, stderr: "standing: {message}\n" }
 }
 
+fn stopped(message: Str) -> CommandResult { CommandResult { ..refused(message), exit_code: 2 } }
+
 test "a late note of an absence saves the spot, but not in what was known before" with scenarios {
   with_example(() => {
     expect run_command("timeline ana") == printed("""
@@ -484,6 +486,45 @@ test "a dry run or a refusal leaves the notes alone" with scenarios {
     expect run_command("withdraw 13") == refused("there's no note 13")
     expect read_file("notes.csv") == example_notes.utf8_lossy()
   })
+}
+
+test "an option that's given two values is refused, and nothing is saved" with scenarios {
+  (command, option, value, other) = each(
+    ("record Bo sold", "--on", "2026-11-20", "2026-11-30"),
+    ("record Bo sold", "--remark", "ten", "twelve"),
+    ("record Bo spot_given", "--at", "library", "'station steps'"),
+    ("correct 3", "--on", "2026-10-06", "2026-10-07"),
+    ("correct 3", "--at", "library", "'station steps'"),
+    ("withdraw 3", "--remark", "ten", "twelve"),
+    ("status", "--on", "2026-11-20", "2026-11-30"),
+    ("status", "--known-on", "2026-11-20", "2026-11-30"),
+    ("places", "--on", "2026-11-20", "2026-11-30"),
+    ("places", "--known-on", "2026-11-20", "2026-11-30"),
+    ("timeline Ana", "--known-on", "2026-11-20", "2026-11-30"),
+    ("notes Ana", "--known-on", "2026-11-20", "2026-11-30"),
+    ("clashes", "--known-on", "2026-11-20", "2026-11-30"),
+    ("check", "--rules", "rules.txt", "other"),
+    ("effect 12", "--notes", "notes.csv", "other"),
+  )
+  twice = "{option}{each(" ", "=")}{each(value, other)} {option}{each(" ", "=")}{value}"
+  with_example(() => {
+    expect run_command("{command} {twice}") == stopped("{option} was given more than once")
+    expect read_file("notes.csv") == example_notes.utf8_lossy()
+  })
+}
+
+test "so is one that's given on both sides of the command" with scenarios {
+  with_example(() => {
+    expect run_command("--notes other record Bo sold --notes notes.csv")
+      == stopped("--notes was given more than once")
+    expect read_file("notes.csv") == example_notes.utf8_lossy()
+  })
+}
+
+test "repeating a flag is harmless" with scenarios {
+  command = "record Cy spot_given --at pier --new-vendor --new-place --dry-run"
+  flag = each("--new-vendor", "--new-place", "--dry-run")
+  with_example(() => { expect lines_of("{command} {flag}") == lines_of(command) })
 }
 
 test "notes that can't be read aren't replaced" with scenarios {
