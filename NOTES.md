@@ -30,6 +30,7 @@ None.
 11. The same notes give me the same places, in whatever order they arrive.
 12. After a correction, I have just the days and places that I'd have if the note had been right.
 13. A correction is made whole or not at all. A refusal or a dry run changes nothing.
+14. If a command line gives one option two values, it's refused and nothing is saved.
 
 ## Other rules that a user would notice
 - Today is the date in the machine's time zone. What was known on a date includes all of that day.

@@ -53,7 +53,9 @@ Ana seemed to have lost her spot in November, until word came that her absence h
 
 `status`, `timeline`, `places`, `clashes` and `notes` take `--known-on DATE`, which ignores everything
 that was recorded after that date. `record`, `correct` and `withdraw` take `--dry-run`. `--rules` and
-`--notes` name other files.
+`--notes` name other files. An option that takes a value may be given only once, so two sales need two
+`record`s. Repeating a flag is harmless.
+
 The exit code is 1 for a mistake in a file or a refusal, and 2 for a bad command line or a file that
 can't be read or saved. It's 3 if the command did its work, but couldn't print the answer.
 

@@ -250,7 +250,13 @@ fn run(options: Options) -> Text {
 fn warn(message: Str) { Log.line("standing: {system.unquoted_line(message)}") }
 
 fn main() -> u8 {
-  options = cli.read<Options>("standing") catch e { return cli.report(e) }
+  options = cli.read<Options>("standing", reject_repeats: true) catch e {
+    if e.reason is not :repeated { return cli.report(e) }
+
+    warn("{e.name} was given more than once")
+    return 2
+  }
+
   answer = run(options) catch failure {
     (code, message): (u8, Text) = match failure {
       Refused(refused) => (1, refused.message)
