@@ -189,6 +189,19 @@ test "a mistake is reported with its file and line" with scenarios {
   })
 }
 
+test "a line that would let a barred vendor keep her spot is a mistake" with scenarios {
+  line = "ends when badge ends"
+  with_example(() => {
+    write_file("notes.csv", concat([example_notes, "13,2026-12-01,Ana,barred,2026-10-20,,\n"]))
+    write_file("rules.txt", example_rules.replace(line, "{line} while badge"))
+    expect run_command("check")
+      == refused("rules.txt, line 30: \"when badge ends while badge\" can never apply")
+
+    write_file("rules.txt", example_rules.replace(line, "{line} unless badge"))
+    expect lines_of("timeline Ana").last() == "station steps 2026-10-05 2026-10-19"
+  })
+}
+
 test "notes that were recorded after today aren't left out silently" with scenarios {
   with_example(() => {
     write_file("notes.csv", concat([example_notes, "13,2027-03-02,Ana,barred,2027-03-01,,\n"]))
