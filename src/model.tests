@@ -124,14 +124,24 @@ const two_days: List<List<State>> = [
   [:held, :just_lapsed],
 ]
 
-// Whether a line's trigger always sets off a line that beats it, and no guard ever lets it win.
-// This tries all that the conditions above could do on a day.
-pub fn has_undone_line(lines: [Line], above_count: Int) -> Bool {
+// All that the conditions above could do from day 0 to day 1.
+fn every_situation(above_count: Int) -> List<List<List<State>>> {
   var situations: List<List<List<State>>> = [[]]
   for _ in 0..above_count {
     situations = situations.flat_map(above => two_days.map(states => above + [states]))
   }
 
+  situations
+}
+
+pub fn can_fire(line: Line, above_count: Int) -> Bool {
+  dated = Set.of(Kind.all.map(kind => (kind, 1)))
+  every_situation(above_count).any(above => fires(line, 1, dated, above))
+}
+
+// Whether a line's trigger always sets off a line that beats it, and no guard ever lets it win.
+pub fn has_undone_line(lines: [Line], above_count: Int) -> Bool {
+  situations = every_situation(above_count)
   lines.any(line => is_undone(line, lines, situations))
 }
 

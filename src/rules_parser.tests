@@ -44,13 +44,15 @@ test "a file from a Windows editor reads the same" {
   expect parse("\u{feff}" + sample.replace("\n", "\r\n")) == parse(sample)
 }
 
-// The lines are separated by semicolons, and the first is line 4.
-fn mistake_in(lines: Str) -> Text {
-  _ = parse("event a, b\ncondition c\nstarts on a\n" + lines.replace(";", "\n")) catch mistake {
-    return "{mistake.line}: {mistake.message}"
-  }
+fn mistake_in_file(text: Str) -> Text {
+  _ = parse(text) catch mistake { return "{mistake.line}: {mistake.message}" }
 
   "none"
+}
+
+// The lines are separated by semicolons, and the first is line 4.
+fn mistake_in(lines: Str) -> Text {
+  mistake_in_file("event a, b\ncondition c\nstarts on a\n" + lines.replace(";", "\n"))
 }
 
 test mistake_in {
@@ -144,7 +146,10 @@ fn expect_models_verdict(lines: [Line]) {
   start = Line { verb: :starts, when: :event(:c), proviso: :always }
   above = Plan { lines: [start], lapse: 1, pauses: [] }
   text = model.rules_text([above, above, Plan { ..above, lines: [start] + lines }], :days)
-  if model.has_undone_line(lines, 2) {
+  if lines.find_where(line => not model.can_fire(line, 2)) is some(at) {
+    written = text.lines()[10 + at].trim_prefix("{lines[at].verb.words} ")
+    expect mistake_in_file(text) == "{11 + at}: \"{written}\" can never apply"
+  } else if model.has_undone_line(lines, 2) {
     expect parse(text) fails Mistake {
       line: 8,
       message: "c2 is started and ended by the same thing",
@@ -167,6 +172,18 @@ const provisos: List<Proviso> = [:always, :during(0), :outside(0), :during(1), :
 
 fn every_line(verb: Verb) -> List<Line> {
   triggers.flat_map(when => provisos.map(proviso => Line { verb, when, proviso }))
+}
+
+test "a line is refused just if the model has no day on which it applies" {
+  for line in every_line(each(Verb.all)) { expect_models_verdict([line]) }
+}
+
+test "it's refused even if its other triggers could apply" {
+  (trigger, guard) = each(("c ends", "while c"), ("c lapses", "while c"), ("c starts", "unless c"))
+  listed = each("{trigger}, d starts", "d starts, {trigger}", "d starts, {trigger}, d ends")
+  above = "lapses after 1 day;condition d;starts on b;condition e;starts on a;lapses after 1 day"
+  expect mistake_in("{above};{each(Verb.all).words} when {listed} {guard}")
+    == "10: \"when {trigger} {guard}\" can never apply"
 }
 
 test "a start and another line are refused just if the model always has one undo the other" {
