@@ -125,6 +125,10 @@ In place of `on EVENT`, you can write `when CONDITION starts`, `ends` or `lapses
 counts as an end. A `starts`, `ends`, `always ends` or `renews` line can finish with `while CONDITION`
 or `unless CONDITION`, and then it only applies on days when that holds, or doesn't.
 
+A condition holds on the day that it starts, and not on the day that it ends or lapses. So
+`when X ends while X`, `when X lapses while X` and `when X starts unless X` can never apply. Each is a
+mistake, even in a line that lists other triggers too.
+
 Notes have no time of day. So in the example, a badge `ends on badge_returned`, which lets a vendor
 swap theirs and keep their standing, but it `always ends on barred`.
 

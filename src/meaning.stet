@@ -103,6 +103,22 @@ pub spec fn applies(clause: Clause, above: [Condition], events: [Event], day: In
   }
 }
 
+// So a line that's refused because it "can never apply" really couldn't have.
+pub proof fn contradictions_never_apply(
+  clause: Clause,
+  above: [Condition],
+  events: [Event],
+  day: Int,
+) {
+  require clause.contradicts_itself()
+  claim not applies(clause, above, events, day)
+  decreases above.size
+
+  if above.size > 0 {
+    contradictions_never_apply(clause, above[..above.size - 1], events, day)
+  }
+}
+
 pub spec fn happened(events: [Event], name: Str, day: Int) -> Bool {
   any event in events { event.name == name and event.day == day }
 }

@@ -101,6 +101,7 @@ pub fn made_valid(plans: [Plan]) -> List<Plan> {
         line.when = :change(slot % at, change)
       }
 
+      if not can_fire(line, at) { continue }
       if line.verb is :renews {
         if plan.lapse is not none { lines.push(line) }
       } else if not has_undone_line(lines + [line], at) {

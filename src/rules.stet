@@ -48,6 +48,11 @@ pub fn Clause.starts_on(self, event: Str) -> Bool {
   @effect is :starts and @trigger is :event(name) and name == event
 }
 
+// Whether the guard asks for the opposite of what the trigger implies.
+pub fn Clause.contradicts_itself(self) -> Bool {
+  @guard is some(guard) and @trigger.implied_guard() == guard.opposite()
+}
+
 // On one day, `always_ends` beats `starts`, which beats `ends`, which beats `renews`.
 pub type Effect = starts | ends | always_ends | renews
 

@@ -84,7 +84,11 @@ fn Parser.read_clause(self, edit words: Scanner, edit condition: Condition) {
     effect = @read_effect(edit words)
     triggers = @read_triggers(edit words)
     guard = @read_guard(edit words)
-    for trigger in triggers { condition.clauses.push(Clause { effect, trigger, guard }) }
+    for trigger in triggers {
+      clause = Clause { effect, trigger, guard }
+      if clause.contradicts_itself() { fail @never_applies(trigger) }
+      condition.clauses.push(clause)
+    }
   }
 }
 
@@ -236,6 +240,12 @@ fn Parser.expected(self, wanted: Str, edit words: Scanner) -> Mistake {
   if words.skip_to_token() is none { return @mistake("expected {wanted}, but the line ends") }
 
   @mistake("expected {wanted}, but found \"{words.rest.trim()}\"")
+}
+
+fn Parser.never_applies(self, trigger: Trigger) -> Mistake {
+  :turn(name, turn) = trigger else panic("no guard contradicts an event")
+  guard = if turn is :starts { "unless" } else { "while" }
+  @mistake("\"when {name} {turn.name} {guard} {name}\" can never apply")
 }
 
 // Names may be in any language.

@@ -11,8 +11,8 @@ const sample = """
 
   condition spot  # a claim
     starts on given, sold unless away
-    ends when away lapses while away
-    always ends on gone
+    ends when away lapses unless away
+    always ends on gone while away
     lapses after 14 days
     renews when away starts, away ends
     pauses while away
@@ -30,8 +30,8 @@ test "every kind of line is read" {
     clauses: [
       Clause { effect: :starts, trigger: :event("given"), guard: unless_away },
       Clause { effect: :starts, trigger: :event("sold"), guard: unless_away },
-      Clause { effect: :ends, trigger: :turn("away", :lapses), guard: while_away },
-      Clause { effect: :always_ends, trigger: :event("gone"), guard: none },
+      Clause { effect: :ends, trigger: :turn("away", :lapses), guard: unless_away },
+      Clause { effect: :always_ends, trigger: :event("gone"), guard: while_away },
       Clause { effect: :renews, trigger: :turn("away", :starts), guard: none },
       Clause { effect: :renews, trigger: :turn("away", :ends), guard: none },
     ],
