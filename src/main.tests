@@ -202,6 +202,39 @@ test "a line that would let a barred vendor keep her spot is a mistake" with sce
   })
 }
 
+test "ditto marks can't swallow a note" with scenarios {
+  rows = "13,2026-12-01,Bo,sold,2026-11-20,,\"\n14,2026-12-01,Ana,sold,2026-12-01,,\"\n"
+  command = each("check", "status Ana --on 2026-12-10", "record Ana sold")
+  with_example(() => {
+    write_file("notes.csv", concat([example_notes, rows]))
+    expect run_command(command) == refused(
+      "notes.csv, line 14: a cell's opening quote ends its line, so it could swallow the next row"
+    )
+  })
+}
+
+test "other remarks may have quotes and several lines" with scenarios {
+  rows = [
+    `13,2026-12-01,Bo,sold,2026-11-20,,"he said ""ten""`,
+    `or so"`,
+    `14,2026-12-01,Ana,sold,2026-12-01,,""""`,
+    `"15","2026-12-01","Bo","sold","2026-12-01","","'`,
+    `by phone`,
+    `"`,
+  ]
+  with_example(() => {
+    write_file("notes.csv", concat([example_notes, rows.join("\n")]))
+    expect run_command("check") == printed("No mistakes in 5 conditions and 15 notes.")
+
+    for remark in ["\"", "\nby phone", "\r\nby phone", "\r", "ten,\"\n"] {
+      expect run_command("record Bo sold --remark '{remark}'").exit_code == 0
+    }
+
+    expect run_command("correct 15 --on 2026-11-30").exit_code == 0
+    expect run_command("check") == printed("No mistakes in 5 conditions and 21 notes.")
+  })
+}
+
 test "notes that were recorded after today aren't left out silently" with scenarios {
   with_example(() => {
     write_file("notes.csv", concat([example_notes, "13,2027-03-02,Ana,barred,2027-03-01,,\n"]))
