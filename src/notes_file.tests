@@ -60,13 +60,13 @@ test "a place may have the word at in its name" {
   expect_read_back("Ana", each("given", "at"), Place.named(each("at", "bench at pier")), 0, 0, "")
 }
 
-fn mistake_in(row: Str) -> Text {
-  _ = parse(header + first_row + row, office_rules) catch mistake {
-    return "{mistake.line}: {mistake.message}"
-  }
+fn mistake_in_file(text: Str) -> Text {
+  _ = parse(text, office_rules) catch mistake { return "{mistake.line}: {mistake.message}" }
 
   "none"
 }
+
+fn mistake_in(row: Str) -> Text { mistake_in_file(header + first_row + row) }
 
 const wrong_cells =
   "fill in either event and happened, or just withdraws. A correction has all three"
@@ -115,22 +115,27 @@ type Ending = nothing | newline | blank_line
 type Remarks = List<Text> where it.size <= 3
 data Layout { first_columns: List<Column>, has_mark: Bool, is_crlf: Bool, ending: Ending }
 
-fn written_by_hand(layout: Layout, remarks: [Text]) -> Text {
+// Returns the cells of the header and of each row, as they're written.
+fn Layout.rows(self, remarks: [Text]) -> List<List<Text>> {
   var columns = List<Column>()
-  for column in layout.first_columns + Column.all[..7] {
+  for column in @first_columns + Column.all[..7] {
     if column is :unnamed or not columns.has(column) { columns.push(column) }
   }
 
-  var rows: List<Text> = [
-    columns.map(column => if column is :unnamed { Text("") } else { Text(column.name) }).join(","),
+  var rows: List<List<Text>> = [
+    columns.map(column => if column is :unnamed { Text("") } else { Text(column.name) }),
   ]
   for at, remark in remarks {
-    rows.push(columns.map(column => cell(column, at + 1, remark)).join(","))
+    rows.push(columns.map(column => cell(column, at + 1, remark)))
   }
 
-  newline = if layout.is_crlf { "\r\n" } else { "\n" }
-  mark = if layout.has_mark { "\u{feff}" } else { "" }
-  "{mark}{rows.join(newline)}{newline.repeat(Int(layout.ending))}"
+  rows
+}
+
+fn Layout.file_text(self, rows: [List<Text>]) -> Text {
+  newline = if @is_crlf { "\r\n" } else { "\n" }
+  mark = if @has_mark { "\u{feff}" } else { "" }
+  "{mark}{rows.map(cells => cells.join(",")).join(newline)}{newline.repeat(Int(@ending))}"
 }
 
 fn cell(column: Column, number: Int, remark: Str) -> Text {
@@ -140,13 +145,16 @@ fn cell(column: Column, number: Int, remark: Str) -> Text {
     :vendor => "Bo"
     :event => "sold"
     :withdraws | :unnamed => ""
-    :remark | :other => "\"{remark.replace("\"", "\"\"")}\""
+    :remark | :other => {
+      opening = if remark.get(0) is some('\r' | '\n') { "\"'" } else { "\"" }
+      "{opening}{remark.replace("\"", "\"\"")}\""
+    }
   }
 }
 
 // A note that didn't read back would be refused, so this shows that staff aren't turned away.
 fn expect_row_is_added(layout: Layout, remarks: [Text], name: Str, remark: Str) {
-  text = written_by_hand(layout, remarks)
+  text = layout.file_text(layout.rows(remarks))
   var book = parse(text, office_rules)
   expect book.notes.size == remarks.size
 
@@ -201,4 +209,42 @@ test "a text that alters a note, or can't be read, doesn't read the same" {
     office_rules,
     parse(unfinished, office_rules),
   )
+}
+
+// Remarks are made of these, which could each be taken for the edge of a cell or a row.
+table Piece | text: Text {
+  word      | "a"
+  quote     | "\""
+  comma     | ","
+  lf        | "\n"
+  crlf      | "\r\n"
+}
+
+// A ditto mark goes in a row's last cell. The others go in any cell, and are closed.
+table Slip | cell: Text {
+  ditto    | "\""
+  lf       | "\"\na\""
+  crlf     | "\"\r\na\""
+  cr       | "\"\ra\""
+}
+
+data Stray { slip: Slip, column: u8 }
+
+test "every row is read as a note, or the first whose opening quote ends a line is refused" (
+  layout: Layout,
+  remarks: [[Piece; 3]; 3],
+  strays: [Stray?; 4],
+) {
+  var rows = layout.rows(remarks.map(pieces => pieces.map(piece => piece.text).join("")))
+  expect parse(layout.file_text(rows), office_rules).notes.size == 3
+
+  for at, drawn in reverse strays {
+    stray = drawn else continue
+    width = rows[at].size
+    column = if stray.slip is :ditto { width - 1 } else { Int(stray.column) % width }
+    rows[at][column] = stray.slip.cell
+    line = 1 + rows[..at].sum(cells => 1 + cells.join("").count("\n"))
+    expect mistake_in_file(layout.file_text(rows))
+      == "{line}: a cell's opening quote ends its line, so it could swallow the next row"
+  }
 }
