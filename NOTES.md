@@ -31,6 +31,8 @@ None.
 12. After a correction, I have just the days and places that I'd have if the note had been right.
 13. A correction is made whole or not at all. A refusal or a dry run changes nothing.
 14. If a command line gives one option two values, it's refused and nothing is saved.
+15. Every notes file that the program alone wrote still reads the same, and every remark that `record`
+    took is still taken.
 
 ## Other rules that a user would notice
 - Today is the date in the machine's time zone. What was known on a date includes all of that day.
@@ -63,6 +65,8 @@ None.
 - `notes.csv` may have more columns, in any order. Text that a spreadsheet would run, or take for a
   number such as 007, is written with a leading `'`, which is dropped when it's read. Dates aren't, and
   are refused if a spreadsheet saves them in another form.
+- An opening quote ends its line if LF, CR or the end of the file comes next, even in the header. A
+  remark that begins with a line break is written with a leading `'`, so it isn't such a mistake.
 - Places match and sort as vendors' names do. Every answer, even `notes`, spells a place as the first
   note that names it does, whoever that's about and even if it's withdrawn or corrected.
 - A place needs `--new-place` just if `places` doesn't list it, so again once its notes have all been

@@ -175,6 +175,10 @@ longer lists it, and it needs `--new-place` again. It keeps its first spelling.
 - A mistake in any row, or in the rules, stops every command, even one about an earlier date. So an
   event that any note uses has to stay in the rules. Once a note names a place, so do `has a place`
   and that event's `starts on` line.
+- In `notes.csv`, a cell whose opening quote is the last character of its line is a mistake, which
+  catches a `"` that's used as a ditto mark. Other stray pairs of quotes can still join the last rows
+  into one, as when one remark is `"ten` and the next is `twelve"`. That reads as a remark of several
+  lines, so after you edit the file, see that `check` counts all of your notes.
 - Rules under which good news costs days are accepted with no warning. `record --dry-run` shows the loss.
 - Turkish ı and i are one letter in names, so Sıla and Sila are one vendor.
 - Notes that are removed by other means can't be noticed, as when someone saves a spreadsheet that was

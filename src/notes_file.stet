@@ -23,13 +23,46 @@ Row is csv.Csv { is_saved = true }
 
 // An empty text has no notes.
 pub fn parse(text: Str, rules: Rules) -> Notebook fails Mistake {
-  read_rows(text, rules) catch e {
-    fail match e {
+  stray = stray_quote(text)
+  book = read_rows(text, rules) catch e {
+    found = match e {
       csv.ParseError(bad) => Mistake { line: bad.line, message: "{bad.kind.message()}" }
       csv.RecordError(bad) => Mistake { line: bad.line, message: "{bad.column}: {bad.message}" }
       Mistake(mistake) => mistake
     }
+
+    // From a stray quote's row on, any other mistake may just come of that quote.
+    fail if stray is some(cause) and cause.line <= found.line { cause } else { found }
   }
+
+  if stray is some(mistake) { fail mistake }
+
+  book
+}
+
+// Finds the first row with a cell whose opening quote ends its line. CSV allows that, so between
+// two ditto marks it would take a whole row for part of a cell.
+fn stray_quote(text: Str) -> Mistake? {
+  bytes = text.trim_prefix("\u{feff}").bytes
+  var row_start = 0, is_quoted = false
+  for at, byte in bytes {
+    if byte == '\n' and not is_quoted { row_start = at + 1 }
+    if byte != '"' { continue }
+
+    is_quoted = not is_quoted
+    if not is_quoted or bytes.get(at - 1) is some('"') { continue }
+
+    // The reader refuses a quote in the middle of a cell, and nothing after it can be trusted.
+    if at != row_start and bytes[at - 1] != ',' { return none }
+    if bytes.get(at + 1) is none | some('\r' | '\n') {
+      return Mistake {
+        line: 1 + bytes[..row_start].count(each => each == '\n'),
+        message: "a cell's opening quote ends its line, so it could swallow the next row",
+      }
+    }
+  }
+
+  none
 }
 
 fn read_rows(text: Str, rules: Rules) -> Notebook {

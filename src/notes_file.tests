@@ -248,3 +248,10 @@ test "every row is read as a note, or the first whose opening quote ends a line 
       == "{line}: a cell's opening quote ends its line, so it could swallow the next row"
   }
 }
+
+test "a mistake above a stray quote is still reported first" {
+  row = each("3,1970-01-06,Bo,sold,1970-01-02,,", "2,1970-01-06,Bo,sold,1970-01-02,,5\" of snow")
+  ditto = "\n3,1970-01-06,Bo,sold,1970-01-02,,\""
+  expect mistake_in(row).starts_with("3: ")
+  expect mistake_in(row + ditto.repeat(each(1, 2))) == mistake_in(row)
+}
