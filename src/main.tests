@@ -593,6 +593,18 @@ test "the first note creates the file" with scenarios {
   })
 }
 
+test "a mistyped file name isn't taken for an office with no notes" with scenarios {
+  missing = "\"note.csv\": no such file or folder"
+  with_example(() => {
+    expect run_command("record Ana sold --notes note.csv")
+      == stopped("{missing}. To start a new file, add --new-vendor")
+    expect run_command("withdraw 3 --notes note.csv") == stopped(missing)
+    expect run_command("correct 3 --on 2026-10-01 --notes note.csv") == stopped(missing)
+    expect run_command("record Ana sold --notes note.csv --new-vendor").stderr
+      == "standing: started a new file, note.csv\n"
+  })
+}
+
 test "a clock that went back can't add to what was known earlier" with scenarios {
   with_example(() => {
     expect run_command("record Ana sold").exit_code == 0
