@@ -48,6 +48,15 @@ wait
 test "$(cat race.* | grep -c '^Corrected for Ana')" = 1
 test "$(cat race.* | grep -c 'note 1 was corrected by note 22')" = 9
 
+# Ten people start one file at once, and only the first is told that it's new.
+for n in $(seq 10); do
+  "$PROGRAM" record "v$n" given --new-vendor --notes new.csv > /dev/null 2> "start.$n" &
+done
+wait
+test "$(cat start.*)" = 'standing: started a new file, new.csv'
+expect_exit 0 "$PROGRAM" check --notes new.csv
+expect_text out '10 notes'
+
 expect_exit 1 "$PROGRAM" timeline Bo
 expect_exit 2 "$PROGRAM" check --notes missing
 expect_text err 'no such file or folder'
