@@ -59,6 +59,9 @@ that was recorded after that date. `record`, `correct` and `withdraw` take `--dr
 The exit code is 1 for a mistake in a file or a refusal, and 2 for a bad command line or a file that
 can't be read or saved. It's 3 if the command did its work, but couldn't print the answer.
 
+If the notes file is missing, every command says so, except that `record` with `--new-vendor` starts
+one. It then says `started a new file` on standard error. An empty file isn't missing.
+
 To bring in older records, write them in `notes.csv` as [the example](example/notes.csv) does,
 numbered from 1 in the order that they were recorded. Don't edit the file while others are recording,
 or saving it will lose their notes. Another spelling makes another vendor, so then run
@@ -225,7 +228,8 @@ Proved, for all rules and notes:
   [NOTES.md](NOTES.md) defines that. Other conditions can lose days, such as one that starts when a
   paused trial lapses. Correcting or withdrawing a note can cost days of any condition.
 - Rules that are accepted never define a condition twice, or name one that isn't above.
-- A file is only written to add a note, and keeps all of its old text. A dry run writes nothing.
+- A file is only written to add a note, and keeps all of its old text. A dry run writes nothing. A
+  missing file is only started by a note that's asked for with `--new-vendor`.
 
 Checked on every call:
 - If `record`, `correct` or `withdraw` succeeds, and isn't a dry run, the saved file has the old notes

@@ -88,8 +88,28 @@ fn Source.refusal(self, mistake: Mistake) -> Refused {
 
 fn Source.read(self) -> Text { io.read_text(@path) }
 
+fn Source.is_missing(self) -> Bool {
+  if io.stat(@path) is not none { return false }
+
+  // A path that runs through a file has no stat either, but that's another error.
+  _ = io.open(@path) catch e { return e.reason is :missing }
+  false
+}
+
 fn Source.parse_notes(self, text: Str, rules: Rules) -> Notebook {
   notes_file.parse(text, rules) catch mistake { fail @refusal(mistake) }
+}
+
+// The notes file isn't there, and the command may not start one.
+data Missing { message: Text }
+
+// The file's name may have been mistyped, so only a new vendor's note starts a file.
+fn Source.check_may_start(self, request: Request) {
+  missing = io.error(@path, :missing)
+  :event(report) = request else fail Missing { message: "{missing}" }
+  if not report.is_new_vendor {
+    fail Missing { message: "{missing}. To start a new file, add --new-vendor" }
+  }
 }
 
 fn today() -> Day {
@@ -131,6 +151,8 @@ fn record(notes_source: Source, rules: Rules, request: Request, is_dry_run: Bool
   claim never uses files except [files.read, io.update]
   claim io.update.calls.size <= 1
 
+  if notes_source.is_missing() { notes_source.check_may_start(request) }
+
   if is_dry_run {
     text = io.read_text(notes_source.path) catch io.Error { reason: :missing, .. } { "" }
     (_, effect) = notes_source.with_request(text, rules, request)
@@ -138,7 +160,7 @@ fn record(notes_source: Source, rules: Rules, request: Request, is_dry_run: Bool
   }
 
   // Runs take turns here, so each note gets a number of its own.
-  var answer = ""
+  var answer = "", is_new_file = false
   io.update(notes_source.path, saved => {
     claim if succeeds {
       (saved else []).utf8() is some(before)
@@ -146,11 +168,19 @@ fn record(notes_source: Source, rules: Rules, request: Request, is_dry_run: Bool
         and adds_one_note(after, before, rules, request)
     }
 
+    claim if succeeds and saved is none { request is :event(report) and report.is_new_vendor }
+
+    // The file may have come or gone while this run waited for its turn.
+    is_new_file = saved is none
+    if is_new_file { notes_source.check_may_start(request) }
+
     text = (saved else []).utf8() else fail io.error(notes_source.path, :not_utf8)
     (longer, effect) = notes_source.with_request(text, rules, request)
     answer = effect
     longer.into_bytes()
   })
+
+  if is_new_file { warn("started a new file, {notes_source.name}") }
 
   answer
 }
@@ -261,6 +291,7 @@ fn main() -> u8 {
     (code, message): (u8, Text) = match failure {
       Refused(refused) => (1, refused.message)
       notes.Refusal(refusal) => (1, "{refusal}")
+      Missing(missing) => (2, missing.message)
       io.Error(e) => (2, "{e}")
       zone.UnknownZone(e) => (2, "{e}")
     }
