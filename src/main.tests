@@ -172,6 +172,38 @@ test "a sale saves the spot though its row has the name in another form" with sc
   })
 }
 
+test "a pasted name is taken on the command line, and saved without its marks" with scenarios {
+  with_example(() => {
+    expect lines_of("status Ana\u{200f}") == lines_of("status Ana")
+    expect run_command("record Ana\u{200f} sold").exit_code == 0
+    expect run_command("record Bo spot_given --at library\u{200e}").exit_code == 0
+    expect read_file("notes.csv")
+      == example_notes.utf8_lossy()
+        + "13,2027-03-01,Ana,sold,2027-03-01,,\n14,2027-03-01,Bo,spot_given at library,2027-03-01,,\n"
+  })
+}
+
+test "a pasted name is taken in the file, and shown without its marks" with scenarios {
+  rows = """
+    13,2026-12-01,Ana\u{200f},sold,2026-12-01,,
+    14,2026-12-03,Bo,spot_given at \u{2066}station steps\u{2069},2026-12-03,,
+    15,2026-12-03,\u{202b}Cy\u{202c},induction,2026-12-03,,
+    """
+  with_example(() => {
+    write_file("notes.csv", concat([example_notes, rows]))
+    expect run_command("clashes --known-on 2026-12-31") == printed("""
+      Clashes, as known on 2026-12-31
+      place          vendors  first day   last day
+      station steps  Ana, Bo  2026-12-03  2026-12-14
+      """)
+    expect run_command("status cy\u{200e} --known-on 2026-12-10") == printed("""
+      Standing on 2026-12-10, as known on 2026-12-10
+      vendor  badge  trial  established  agreed_absence  spot
+      Cy      no     yes    no           no              no
+      """)
+  })
+}
+
 test "a mistake is reported with its file and line" with scenarios {
   with_example(() => {
     expect run_command("check") == printed("No mistakes in 5 conditions and 12 notes.")
