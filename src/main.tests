@@ -204,6 +204,31 @@ test "a pasted name is taken in the file, and shown without its marks" with scen
   })
 }
 
+test "direction marks in a name never change what a command prints or saves" with scenarios {
+  (command, name) = each(
+    ("status NAME", "Bo"),
+    ("status NAME", "Cy"),
+    ("timeline NAME", "Bo"),
+    ("notes NAME", "Bo"),
+    ("record NAME sold --on 2026-11-20", "Bo"),
+    ("record NAME sold --new-vendor", "Bo"),
+    ("record NAME sold --new-vendor", "007"),
+    ("record NAME sold --new-vendor", ""),
+    ("record Bo spot_given --on 2026-11-16 --at NAME", "station steps"),
+    ("record Bo spot_given --new-place --at NAME", ""),
+    ("correct 8 --new-place --at NAME", "שוק"),
+  )
+  with_example(() => {
+    answer = run_command(command.replace("NAME", "'{name}'"))
+    saved = read_file("notes.csv")
+    for marked in model.marked_spellings(name) {
+      write_file("notes.csv", example_notes)
+      expect run_command(command.replace("NAME", "'{marked}'")) == answer
+      expect read_file("notes.csv") == saved
+    }
+  })
+}
+
 test "a mistake is reported with its file and line" with scenarios {
   with_example(() => {
     expect run_command("check") == printed("No mistakes in 5 conditions and 12 notes.")

@@ -54,7 +54,7 @@ test "no character's case, and no character that can't be seen, makes another ve
   plain = vendor("Ana").key
   for code in 0..=0x10ffff {
     char = Char.of(u32(code)) else continue
-    if char.is_unsafe_to_print() { continue }
+    if char.is_unsafe_to_print() and not unicode.is_default_ignorable(char) { continue }
     if unicode.is_default_ignorable(char) or char.is_space() {
       expect vendor("{char} Ana {char}").key == plain
       expect Vendor.named("{char} {char}") is none

@@ -1,4 +1,5 @@
 import ./calendar { Day }
+import ./model
 import ./rules_parser
 
 const header = "note,recorded,vendor,event,happened,withdraws,remark\n"
@@ -102,6 +103,35 @@ test "a row may name a place or leave it out, but only for an event that takes o
     ("given atrium", "3: the rules have no event named given atrium"),
   )
   expect mistake_in("2,1970-01-06,Bo,{cell},1970-01-02,,") == expected
+}
+
+// Its one note has this name for both the vendor and the place.
+fn file_naming(name: Str, event: Str) -> Text {
+  "{header}1,1970-01-06,\"{name}\",\"{event} at {name}\",1970-01-02,,"
+}
+
+test "direction marks in a name never change how its row is read" {
+  name = each("Ana", " Ana  Bo ", "نور", "e\u{301}", "at", "007", "'007", "'=A1", "'tis", "a,'=b")
+  event = each("given", "'-1")
+  plain = parse(file_naming(name, event), office_rules).notes
+  for marked in model.marked_spellings(name) {
+    expect parse(file_naming(marked, event), office_rules).notes == plain
+  }
+}
+
+test "a name with nothing but direction marks is blank" {
+  for blank in model.marked_spellings(each("", " ")) {
+    expect mistake_in("2,1970-01-06,{blank},sold,1970-01-02,,")
+      == "3: the vendor's name is blank, or can't be printed"
+    expect mistake_in("2,1970-01-06,Bo,given at {blank},1970-01-02,,")
+      == "3: the place's name is blank, or can't be printed"
+  }
+}
+
+test "a remark keeps its direction marks" {
+  for remark in model.marked_spellings(each("", "told Jo", "=1", "'007", "\nten")) {
+    expect_read_back("Ana", "sold", none, 0, 0, remark)
+  }
 }
 
 expect parse("name,day\n", office_rules) fails Mistake {
