@@ -33,6 +33,7 @@ None.
 14. If a command line gives one option two values, it's refused and nothing is saved.
 15. Every notes file that the program alone wrote still reads the same, and every remark that `record`
     took is still taken.
+16. Direction marks in my name, or in my place's, never change my days, places or clashes.
 
 ## Other rules that a user would notice
 - Today is the date in the machine's time zone. What was known on a date includes all of that day.
@@ -44,6 +45,7 @@ None.
 - Vendors' names match whatever their case, the spaces around their words and any invisible
   characters. Accents and punctuation count, but i and Turkish ı are one letter, as they share a
   capital. Names in the rules match exactly. `--new-vendor` is refused for a name that's in use.
+- A remark keeps its direction marks. One in an event's name, or in the `at` before a place, is a mistake.
 - `check` gives each look-alike vendor as their first note spells them, even if it's withdrawn, with
   that note's number. Names and lines go in order of those numbers, and it still exits with 0. It takes
   ø for o, ł for l and æ for ae, and a lone accent for an apostrophe. Digits, other symbols and vowel

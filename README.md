@@ -72,6 +72,10 @@ or saving it will lose their notes. Another spelling makes another vendor, so th
 They stay separate vendors until you spell their rows alike. Other misspellings, such as Ana and Anna,
 aren't found, so also look through `standing status` for anyone who's listed twice.
 
+A pasted Arabic or Hebrew name often has an invisible direction mark. These don't count in a vendor's or
+a place's name, in the file or on the command line, and answers show names without them. They're U+061C,
+U+200E, U+200F, U+202A to U+202E and U+2066 to U+2069. A name with nothing else is blank.
+
 ## Mending a day or a place
 
 Use `correct`, with `--on`, `--at` or both. Whatever you don't give stays, including the remark:

@@ -140,7 +140,8 @@ fn office_today(book: Notebook, rules: Rules) -> Office {
   office
 }
 
-fn find_vendor(office: Office, name: Str) -> Vendor {
+fn find_vendor(office: Office, typed: Str) -> Vendor {
+  name = notes.without_direction_marks(typed)
   office.vendor(name)
     else fail Refused { message: "no note about \"{name}\" was recorded by {date(office.today)}" }
 }

@@ -20,11 +20,27 @@ pub fn Place.named(typed: Str) -> Place? {
 
 // Returns none for a name that's blank or can't be printed.
 fn name_and_key(typed: Str) -> (Text, Text)? {
-  name = unicode.words(typed).join(" ")
+  name = unicode.words(without_direction_marks(typed)).join(" ")
   key = name_key(name)
   if key.is_empty() or name.chars.any(char => char.is_unsafe_to_print()) { return none }
 
   (name, key)
+}
+
+// These come with pasted Arabic and Hebrew names. If they were shown, they could turn a row around.
+pub fn without_direction_marks(name: Str) -> Text {
+  if name.is_ascii() { return name }
+
+  var kept = ""
+  for char in name.chars {
+    if not is_direction_mark(char) { kept.push_char(char) }
+  }
+
+  kept
+}
+
+fn is_direction_mark(char: Char) -> Bool {
+  char is '\u{61c}' | '\u{200e}' | '\u{200f}' | '\u{202a}'..='\u{202e}' | '\u{2066}'..='\u{2069}'
 }
 
 // Turkish pairs I with ı and İ with i, where other languages pair I with i. So for case not to

@@ -78,8 +78,7 @@ fn read_rows(text: Str, rules: Rules) -> Notebook {
 
   var spellings = Map<Text, Place>()
   while reader.next() {
-    row = reader.decode<Row>(csv.RecordOptions { unescape_formulas: true })
-    var note = note_from(row, reader.line, rules)
+    var note = read_note(reader, rules)
 
     // Every note gets a place as it was first spelled, so every answer does.
     if edit note.content is :happened(_, _, some(place)) | :corrects(_, _, _, some(place)) {
@@ -94,12 +93,14 @@ fn read_rows(text: Str, rules: Rules) -> Notebook {
   book
 }
 
-fn note_from(row: Row, line: Int, rules: Rules) -> Note {
-  vendor = Vendor.named(row.vendor)
+fn read_note(reader: csv.Reader, rules: Rules) -> Note {
+  row = reader.decode<Row>(csv.RecordOptions { unescape_formulas: true })
+  line = reader.line
+  vendor = Vendor.named(unmarked_cell(reader, "vendor"))
     else fail Mistake { line, message: "the vendor's name is blank, or can't be printed" }
   content: Content = match (row.event, row.happened, row.withdraws) {
     (some(cell), some(date), wrong) => {
-      (event, place) = read_event(cell, line, rules)
+      (event, place) = read_event(cell, reader, rules)
       match wrong {
         some(number) => :corrects(number, event, date.day_number(), place)
         none => :happened(event, date.day_number(), place)
@@ -122,11 +123,11 @@ fn note_from(row: Row, line: Int, rules: Rules) -> Note {
 }
 
 // Reads a cell such as "sold" or "spot_given at station steps".
-fn read_event(cell: Str, line: Int, rules: Rules) -> (Text, Place?) {
+fn read_event(cell: Str, reader: csv.Reader, rules: Rules) -> (Text, Place?) {
   if rules.events.has(cell) { return (cell, none) }
 
-  words = unicode.words(cell)
-  [event, "at", ..] = words
+  line = reader.line
+  [event, "at", ..] = unicode.words(cell)
     else fail Mistake { line, message: "the rules have no event named {cell}" }
   if not rules.events.has(event) {
     fail Mistake { line, message: "the rules have no event named {event}" }
@@ -136,9 +137,16 @@ fn read_event(cell: Str, line: Int, rules: Rules) -> (Text, Place?) {
     fail Mistake { line, message: "{event} doesn't take a place" }
   }
 
-  place = Place.named(words[2..].join(" "))
+  place = Place.named(unicode.words(unmarked_cell(reader, "event"))[2..].join(" "))
     else fail Mistake { line, message: "the place's name is blank, or can't be printed" }
   (event, place)
+}
+
+// Reads a cell that has a name in it. Direction marks have to go first, or one could hide the '
+// that guards a name such as 007 from spreadsheets, and that would stay in the name.
+fn unmarked_cell(reader: csv.Reader, column: Str) -> Text {
+  written = reader.get(column) else panic("the header has every column")
+  csv.unescape_formula(notes.without_direction_marks(written))
 }
 
 // Adds a row to a text that `parse` has accepted, in that text's columns and line endings.
