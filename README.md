@@ -232,6 +232,7 @@ Proved, for all rules and notes:
   [NOTES.md](NOTES.md) defines that. Other conditions can lose days, such as one that starts when a
   paused trial lapses. Correcting or withdrawing a note can cost days of any condition.
 - Rules that are accepted never define a condition twice, or name one that isn't above.
+- `when X ends while X`, `when X lapses while X` and `when X starts unless X` apply on no day.
 - A file is only written to add a note, and keeps all of its old text. A dry run writes nothing. A
   missing file is only started by a note that's asked for with `--new-vendor`.
 
@@ -260,6 +261,11 @@ Only tested:
 - That a start or an end which is undone every time by the same trigger is refused, and that lines
   which both matter aren't. The pairs of lines are compared with a model that tries every kind of day.
   A `renews` line that's undone every time is accepted.
+- That just the lines which can never apply are refused as such. Each line is judged alone, and
+  compared with that model.
+- That an option with two values is refused, that a missing or a new notes file is reported, and that a
+  cell whose opening quote ends its line is refused, though any remark can be recorded.
+- That direction marks in a name change nothing that's read, printed or saved.
 - That by the example's rules, an agreed absence or a sale can only help every condition, and a
   vendor has no badge, trial, established standing or spot on the day of a bar.
 - That a note or a correction is saved whole or not at all after a crash or a power cut, that a refusal

@@ -1,5 +1,8 @@
 # Reviews
 
+Since the two reviews below, five of their findings have been fixed: direction marks, ditto marks, lines
+that can never apply, two `--on`s and a missing notes file. The owner has settled the rest as built.
+
 ## 2027-01-07, after `correct` was added (5a44d99)
 
 One small bug, which gives a refusal and loses nothing. Each case below starts from a copy of example/.
