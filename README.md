@@ -232,7 +232,8 @@ Proved, for all rules and notes:
   [NOTES.md](NOTES.md) defines that. Other conditions can lose days, such as one that starts when a
   paused trial lapses. Correcting or withdrawing a note can cost days of any condition.
 - Rules that are accepted never define a condition twice, or name one that isn't above.
-- `when X ends while X`, `when X lapses while X` and `when X starts unless X` apply on no day.
+- A trigger and a guard that are found to contradict each other really do apply on no day. Finding and
+  refusing all such lines is only tested.
 - A file is only written to add a note, and keeps all of its old text. A dry run writes nothing. A
   missing file is only started by a note that's asked for with `--new-vendor`.
 
