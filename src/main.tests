@@ -4,8 +4,12 @@ import server/scenarios {
   remove_file, run_command, start_command, write_file,
 }
 import unicode
-import ./model { DayChoice, Entry, Happening, Plan, Position, Spot, State, Steps, Who }
-import ./place_model { Case, Drawn }
+import ./direction_marks { marked_spellings }
+import ./model {
+  DayChoice, Entry, Happening, Plan, Position, Spot, Steps, Who, days_between, held_days,
+  recorded_by,
+}
+import ./place_model { Drawn }
 
 const example_rules: [u8] = embed "../example/rules.txt"
 const example_notes: [u8] = embed "../example/notes.csv"
@@ -15,6 +19,15 @@ fn with_example(scene: fn()) {
   scenarios.run(main, autostart: false, files: files, scene)
 }
 
+// Starts with these rules, and a notes file that has these rows below its header.
+fn with_files(rules_text: Str, rows: Str, scene: fn()) {
+  scenarios.run(main, autostart: false, () => {
+    write_file("rules.txt", rules_text)
+    write_file("notes.csv", "note,recorded,vendor,event,happened,withdraws,remark\n{rows}")
+    scene()
+  })
+}
+
 fn printed(lines: Str) -> CommandResult { CommandResult { stdout: "{lines}\n" } }
 
 fn refused(message: Str) -> CommandResult {
@@ -22,6 +35,13 @@ fn refused(message: Str) -> CommandResult {
 }
 
 fn stopped(message: Str) -> CommandResult { CommandResult { ..refused(message), exit_code: 2 } }
+
+// Runs a command that has to succeed. Returns its lines, in small letters and with single spaces.
+fn lowercase_lines(arguments: Str) -> List<Text> {
+  answer = run_command(arguments)
+  expect answer.exit_code == 0 and answer.stderr == ""
+  answer.stdout.lower_ascii().lines().map(line => line.words().list().join(" "))
+}
 
 test "a late note of an absence saves the spot, but not in what was known before" with scenarios {
   with_example(() => {
@@ -167,14 +187,14 @@ test "a sale saves the spot though its row has the name in another form" with sc
   with_example(() => {
     earlier = example_notes.utf8_lossy().replace("Ana", name)
     write_file("notes.csv", "{earlier}13,2026-12-01,{other_form},sold,2026-12-01,,\n")
-    expect lines_of("status --on 2026-12-10")[2..].sorted()
+    expect lowercase_lines("status --on 2026-12-10")[2..].sorted()
       == ["{name.lower_ascii()} yes no yes no yes", "bo yes no yes no no"].sorted()
   })
 }
 
 test "a pasted name is taken on the command line, and saved without its marks" with scenarios {
   with_example(() => {
-    expect lines_of("status Ana\u{200f}") == lines_of("status Ana")
+    expect lowercase_lines("status Ana\u{200f}") == lowercase_lines("status Ana")
     expect run_command("record Ana\u{200f} sold").exit_code == 0
     expect run_command("record Bo spot_given --at library\u{200e}").exit_code == 0
     expect read_file("notes.csv")
@@ -221,7 +241,7 @@ test "direction marks in a name never change what a command prints or saves" wit
   with_example(() => {
     answer = run_command(command.replace("NAME", "'{name}'"))
     saved = read_file("notes.csv")
-    for marked in model.marked_spellings(name) {
+    for marked in marked_spellings(name) {
       write_file("notes.csv", example_notes)
       expect run_command(command.replace("NAME", "'{marked}'")) == answer
       expect read_file("notes.csv") == saved
@@ -255,7 +275,7 @@ test "a line that would let a barred vendor keep her spot is a mistake" with sce
       == refused("rules.txt, line 30: \"when badge ends while badge\" can never apply")
 
     write_file("rules.txt", example_rules.replace(line, "{line} unless badge"))
-    expect lines_of("timeline Ana").last() == "station steps 2026-10-05 2026-10-19"
+    expect lowercase_lines("timeline Ana").last() == "station steps 2026-10-05 2026-10-19"
   })
 }
 
@@ -369,7 +389,7 @@ test "a vendor who's barred on the day that they get a badge has none" with scen
     expect run_command("record Cy badge_issued --on 2026-12-10 --new-vendor").exit_code == 0
     expect run_command("record Cy barred --on 2026-12-10").stdout
       .contains("\nbadge\n  LOSES 2026-12-10 to 2027-12-09 (365 days)\n")
-    expect lines_of("status Cy")[2..] == ["cy no no no no no"]
+    expect lowercase_lines("status Cy")[2..] == ["cy no no no no no"]
   })
 }
 
@@ -392,14 +412,6 @@ const bar_rules = """
     starts when badge starts
     lapses after 3 days
   """
-
-fn with_files(rules_text: Str, rows: Str, scene: fn()) {
-  scenarios.run(main, autostart: false, () => {
-    write_file("rules.txt", rules_text)
-    write_file("notes.csv", "note,recorded,vendor,event,happened,withdraws,remark\n{rows}")
-    scene()
-  })
-}
 
 test "a bar beats a new badge in either order, but a returned badge doesn't" with scenarios {
   rows = """
@@ -513,7 +525,7 @@ test "check points out vendors whose names look alike, and they stay separate" w
       These may be one vendor: O'Neill (note 1), O’Neill (note 3), o neill (note 6)
       These may be one vendor: Jose (note 2), José (note 4)
       """)
-    expect lines_of("status")[2..].size == 7
+    expect lowercase_lines("status")[2..].size == 7
   })
 }
 
@@ -627,7 +639,9 @@ test "so is one that's given on both sides of the command" with scenarios {
 test "repeating a flag is harmless" with scenarios {
   command = "record Cy spot_given --at pier --new-vendor --new-place --dry-run"
   flag = each("--new-vendor", "--new-place", "--dry-run")
-  with_example(() => { expect lines_of("{command} {flag}") == lines_of(command) })
+  with_example(() => {
+    expect lowercase_lines("{command} {flag}") == lowercase_lines(command)
+  })
 }
 
 test "notes that can't be read aren't replaced" with scenarios {
@@ -934,7 +948,7 @@ test "a start that didn't apply moves nobody, even on the day of one that did" w
     3,2026-10-05,Eve,given at library,2026-10-05,,
     """
   with_files(lending_rules, rows, () => {
-    expect lines_of("timeline Eve")[4..]
+    expect lowercase_lines("timeline Eve")[4..]
       == ["", "place first day last day", "market 2026-10-01 no end"]
   })
 }
@@ -988,7 +1002,7 @@ test "clashes lists a clash once the note that caused it is known" with scenario
       place          vendors  first day   last day
       station steps  Ana, Cy  2026-11-16  2026-11-29
       """)
-    expect lines_of("clashes")[2..] == ["station steps ana, cy 2026-11-16 2026-11-27"]
+    expect lowercase_lines("clashes")[2..] == ["station steps ana, cy 2026-11-16 2026-11-27"]
   })
 }
 
@@ -1112,12 +1126,15 @@ test "a row that corrects a note takes over from it, once it's recorded" with sc
       5     2026-11-05  spot_given at library on 2026-11-02 (3 days late), correcting note 4 [corrected by note 6]  told Jo
       6     2026-11-06  spot_given at station steps on 2026-11-02 (4 days late), correcting note 5                  told Jo
       """)
-    expect lines_of("timeline Bo --known-on 2026-11-04")[7..] == ["library 2026-11-04 2026-11-17"]
-    expect lines_of("timeline Bo --known-on 2026-11-05")[7..] == ["library 2026-11-02 2026-11-15"]
-    expect lines_of("timeline Bo")[7..] == ["station steps 2026-11-02 2026-11-15"]
-    expect lines_of("status Bo --on 2026-11-03")[2..] == ["bo yes no yes (no, as known then)"]
-    expect lines_of("places --on 2026-11-03")[2..] == ["station steps ana, bo (clash)"]
-    expect lines_of("clashes")[2..] == ["station steps ana, bo 2026-11-02 2026-11-14"]
+    expect lowercase_lines("timeline Bo --known-on 2026-11-04")[7..]
+      == ["library 2026-11-04 2026-11-17"]
+    expect lowercase_lines("timeline Bo --known-on 2026-11-05")[7..]
+      == ["library 2026-11-02 2026-11-15"]
+    expect lowercase_lines("timeline Bo")[7..] == ["station steps 2026-11-02 2026-11-15"]
+    expect lowercase_lines("status Bo --on 2026-11-03")[2..]
+      == ["bo yes no yes (no, as known then)"]
+    expect lowercase_lines("places --on 2026-11-03")[2..] == ["station steps ana, bo (clash)"]
+    expect lowercase_lines("clashes")[2..] == ["station steps ana, bo 2026-11-02 2026-11-14"]
   })
 }
 
@@ -1154,7 +1171,7 @@ test "a corrected note is withdrawn by its latest number, and no older one comes
     expect run_command("withdraw 4") == refused("note 4 was corrected by note 5")
     expect run_command("withdraw 5") == refused("note 5 was corrected by note 6")
     expect run_command("withdraw 6").exit_code == 0
-    expect lines_of("timeline Bo")[4..] == ["spot never"]
+    expect lowercase_lines("timeline Bo")[4..] == ["spot never"]
   })
 }
 
@@ -1263,7 +1280,7 @@ test "a note can be corrected again, even back to a place that was forgotten" wi
     expect run_command("correct 13 --at LIBRARY").stderr.contains("add --new-place")
     expect run_command("correct 13 --at LIBRARY --new-place").stdout.lines()[0]
       == "Corrected for Bo: spot_given at library on 2026-11-11 (was spot_given at Pier on 2026-11-11)"
-    expect lines_of("places --on 2026-11-11")[2..] == ["library bo", "station steps ana"]
+    expect lowercase_lines("places --on 2026-11-11")[2..] == ["library bo", "station steps ana"]
   })
 }
 
@@ -1284,41 +1301,8 @@ test "a note with no place can be given another day without one, or be given one
 test "mending a place shows no condition, even if another note starts it that day" with scenarios {
   with_files(place_rules, restored_rows, () => {
     expect run_command("record Di spot_given --on 2026-11-16 --at library").exit_code == 0
-    expect lines_of("correct 8 --at library")[1..] == ["it changes nothing in the timeline."]
+    expect lowercase_lines("correct 8 --at library")[1..] == ["it changes nothing in the timeline."]
   })
-}
-
-// The tests below compare what the commands print with the model, on generated rules and notes.
-fn with_office(plans: [Plan], entries: [Entry], scene: fn()) {
-  scenarios.run(main, autostart: false, () => {
-    write_file("rules.txt", model.rules_text(plans, :days))
-    write_file("notes.csv", model.notes_text(entries))
-    scene()
-  })
-}
-
-// For each condition, whether the model has it hold on each day.
-fn held_days(plans: [Plan], entries: [Entry], who: Who) -> List<List<Bool>> {
-  model.timeline(plans, model.happenings_of(who, entries), :days)
-    .map(states => states.map(state => state is :held))
-}
-
-fn recorded_by(entries: [Entry], day: Int) -> List<Entry> {
-  entries.filter(entry => entry.recorded <= day)
-}
-
-// Returns the lines of a command's answer, in small letters and with single spaces.
-fn lines_of(arguments: Str) -> List<Text> {
-  answer = run_command(arguments)
-  expect answer.exit_code == 0 and answer.stderr == ""
-  answer.stdout.lower_ascii().lines().map(line => line.words().list().join(" "))
-}
-
-// Returns those of the model's days that are from `first` to `last`.
-fn days_between(first: Str, last: Str) -> List<Int> {
-  List
-    .filled_by(model.Scale.days.day_count, day => day)
-    .filter(day => first <= model.date(day) <= last)
 }
 
 test "status gives the model's answers, now and as known then" (
@@ -1329,7 +1313,7 @@ test "status gives the model's answers, now and as known then" (
 ) with scenarios {
   (plans, entries) = (model.made_valid(drawn), model.entries(steps))
   known = recorded_by(entries, known_on)
-  with_office(plans, entries, () => {
+  with_files(model.rules_text(plans, :days), model.rows_text(entries), () => {
     dates = "--on {model.date(day)} --known-on {model.date(known_on)}"
     var rows = List<Text>()
     for who in Who.all.filter(each => known.any(entry => entry.who == each)) {
@@ -1341,11 +1325,11 @@ test "status gives the model's answers, now and as known then" (
         if now[at][day] and not then[at][day] { row += " (no, as known then)" }
       }
 
-      expect lines_of("status {who.name} {dates}")[2..] == [row]
+      expect lowercase_lines("status {who.name} {dates}")[2..] == [row]
       rows.push(row)
     }
 
-    expect lines_of("status {dates}")[2..] == rows
+    expect lowercase_lines("status {dates}")[2..] == rows
   })
 }
 
@@ -1356,9 +1340,9 @@ test "timeline lists the model's days, as known on any date" (
 ) with scenarios {
   (plans, entries) = (model.made_valid(drawn), model.entries(steps))
   (who, known_on) = (entries[0].who, entries[0].recorded + later)
-  with_office(plans, entries, () => {
+  with_files(model.rules_text(plans, :days), model.rows_text(entries), () => {
     var listed = List.filled(plans.size, List.filled(model.Scale.days.day_count, false))
-    for line in lines_of("timeline {who.name} --known-on {model.date(known_on)}")[2..] {
+    for line in lowercase_lines("timeline {who.name} --known-on {model.date(known_on)}")[2..] {
       [name, first, last, ..] = line.words().list() else continue
       at = name.trim_prefix("c").to_int() else panic("a row begins with a condition")
       for day in days_between(first, if last == "no" { "9999" } else { last }) {
@@ -1373,7 +1357,7 @@ test "timeline lists the model's days, as known on any date" (
 // Returns an item such as "c1 loses 7" for each day that the command says is gained or lost.
 fn changes_shown(arguments: Str) -> List<Text> {
   var shown = List<Text>(), condition = ""
-  for line in lines_of(arguments) {
+  for line in lowercase_lines(arguments) {
     words = line.words().list()
     if words is [name] { condition = name }
     if words.first() is not some("gains" | "loses") { continue }
@@ -1408,9 +1392,9 @@ fn changes_expected(plans: [Plan], entries: [Entry]) -> List<Text> {
 test "effect shows just the days that the model gains and loses" (drawn: [Plan; 4], steps: Steps)
     with scenarios {
   (plans, entries) = (model.made_valid(drawn), model.entries(steps))
-  with_office(
-    plans,
-    entries,
+  with_files(
+    model.rules_text(plans, :days),
+    model.rows_text(entries),
     () => for number in 1..=entries.size {
       expect changes_shown("effect {number}") == changes_expected(plans, entries[..number])
     },
@@ -1432,9 +1416,9 @@ test "so do record, correct and withdraw, with or without a dry run" (
   steps: Steps,
 ) with scenarios {
   (plans, entries) = (model.made_valid(drawn), model.entries(steps))
-  with_office(
-    plans,
-    [],
+  with_files(
+    model.rules_text(plans, :days),
+    "",
     () => for at, entry in entries {
       arguments = arguments_for(entry, entries[..at])
       expected = changes_expected(plans, entries[..at + 1])
@@ -1444,24 +1428,16 @@ test "so do record, correct and withdraw, with or without a dry run" (
   )
 }
 
-fn with_case(office: Case, scene: fn()) {
-  scenarios.run(main, autostart: false, () => {
-    write_file("rules.txt", office.rules_text())
-    write_file("notes.csv", model.notes_text(office.entries))
-    scene()
-  })
-}
-
 test "timeline adds the model's places, and is otherwise as it would be without them" (drawn: Drawn)
     with scenarios {
   office = drawn.made_valid()
-  with_case(office, () => {
+  with_files(office.rules_text(), model.rows_text(office.entries), () => {
     known = Who.all.filter(who => office.entries.any(entry => entry.who == who))
-    answers = known.map(who => lines_of("timeline {who.name}"))
+    answers = known.map(who => lowercase_lines("timeline {who.name}"))
     write_file("rules.txt", model.rules_text(office.plans, :days))
     write_file("notes.csv", model.notes_text(model.entries(drawn.steps)))
     for at, who in known {
-      var expected = lines_of("timeline {who.name}")
+      var expected = lowercase_lines("timeline {who.name}")
       rows = office.stay_rows(who)
       if not rows.is_empty() { expected += ["", "place first day last day"] + rows }
       expect answers[at] == expected
@@ -1472,10 +1448,11 @@ test "timeline adds the model's places, and is otherwise as it would be without 
 test "places gives the model's holders, as known on any date" (drawn: Drawn, known_on: DayChoice)
     with scenarios {
   office = drawn.made_valid()
-  with_case(
-    office,
+  with_files(
+    office.rules_text(),
+    model.rows_text(office.entries),
     () => for day in 0..30 by 3 {
-      expect lines_of("places --on {model.date(day)} --known-on {model.date(known_on)}")[2..]
+      expect lowercase_lines("places --on {model.date(day)} --known-on {model.date(known_on)}")[2..]
         == office.known_on(known_on).holder_rows(day)
     },
   )
@@ -1484,18 +1461,19 @@ test "places gives the model's holders, as known on any date" (drawn: Drawn, kno
 test "clashes gives the model's runs, as known on any date" (drawn: Drawn, known_on: DayChoice)
     with scenarios {
   office = drawn.made_valid()
-  with_case(
-    office,
+  with_files(
+    office.rules_text(),
+    model.rows_text(office.entries),
     () => for day in [Int(known_on), 100] {
       rows = office.known_on(day).clash_rows()
-      expect lines_of("clashes --known-on {model.date(day)}")[1..]
+      expect lowercase_lines("clashes --known-on {model.date(day)}")[1..]
         == if rows.is_empty() { ["none."] } else { ["place vendors first day last day"] + rows }
     },
   )
 }
 
 fn expect_places_block(arguments: Str, expected: [Text]) {
-  lines = lines_of(arguments)
+  lines = lowercase_lines(arguments)
   if expected.is_empty() {
     expect not lines.has("places")
   } else {
@@ -1507,8 +1485,9 @@ fn expect_places_block(arguments: Str, expected: [Text]) {
 test "effect ends with the places and clashes that the model's note changes" (drawn: Drawn)
     with scenarios {
   office = drawn.made_valid()
-  with_case(
-    office,
+  with_files(
+    office.rules_text(),
+    model.rows_text(office.entries),
     () => for number in 1..=office.entries.size {
       expect_places_block("effect {number}", office.effect_lines(number))
     },
@@ -1517,8 +1496,9 @@ test "effect ends with the places and clashes that the model's note changes" (dr
 
 test "so do record, correct and withdraw" (drawn: Drawn) with scenarios {
   office = drawn.made_valid()
-  with_case(
-    Case { ..office, entries: [] },
+  with_files(
+    office.rules_text(),
+    "",
     () => for at, entry in office.entries {
       var arguments = arguments_for(entry, office.entries[..at])
       if entry.spot is some(spot) {
@@ -1540,9 +1520,9 @@ data Mend { pick: Position, day: DayChoice?, spot: Spot? }
 
 // Returns all that's said of days and places, without the reasons, which cite notes by number.
 fn days_and_places(vendors: [Who]) -> List<Text> {
-  var lines = lines_of("clashes") + lines_of("places --on {model.date(12)}")
+  var lines = lowercase_lines("clashes") + lowercase_lines("places --on {model.date(12)}")
   for who in vendors {
-    for line in lines_of("timeline {who.name}") {
+    for line in lowercase_lines("timeline {who.name}") {
       lines.push(line.words().list().first_items(3).join(" "))
     }
   }
@@ -1555,7 +1535,7 @@ test "corrections give the days and places of a file in which the notes were rig
   mends: [Mend; 4],
 ) with scenarios {
   office = drawn.made_valid()
-  with_case(office, () => {
+  with_files(office.rules_text(), model.rows_text(office.entries), () => {
     // These are the notes that stand, as if nothing had ever been wrong, and each one's number.
     var numbers = List.filled_by(office.entries.size, at => at + 1)
     numbers.retain(number => model.stands(office.entries, number - 1))
@@ -1584,7 +1564,7 @@ test "corrections give the days and places of a file in which the notes were rig
         continue
       }
 
-      lines = lines_of(arguments)
+      lines = lowercase_lines(arguments)
       if mended.says == right[at].says { expect not lines.any(line => line.contains("started by")) }
       right[at] = mended
       note_count += 1

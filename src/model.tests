@@ -310,9 +310,13 @@ pub fn happenings_of(who: Who, all: [Entry]) -> List<Happening> {
   found
 }
 
-// Every other note has its vendor's name in capitals, and every third its place.
 pub fn notes_text(all: [Entry]) -> Text {
-  var text = "note,recorded,vendor,event,happened,withdraws,remark\n"
+  "note,recorded,vendor,event,happened,withdraws,remark\n{rows_text(all)}"
+}
+
+// Every other note has its vendor's name in capitals, and every third its place.
+pub fn rows_text(all: [Entry]) -> Text {
+  var text = ""
   for at, entry in all {
     name = if at % 2 == 0 { Text(entry.who.name) } else { entry.who.name.upper_ascii() }
     var place = if entry.spot is some(spot) { " at {spot.name}" } else { "" }
@@ -331,19 +335,17 @@ pub fn notes_text(all: [Entry]) -> Text {
 
 pub fn date(day: Int) -> Text { "{time.Date.from_day_number(origin + day)}" }
 
-const direction_marks =
-  "\u{61c}\u{200e}\u{200f}\u{202a}\u{202b}\u{202c}\u{202d}\u{202e}\u{2066}\u{2067}\u{2068}\u{2069}"
+// For each condition, whether the model has it hold on each day.
+pub fn held_days(plans: [Plan], entries: [Entry], who: Who) -> List<List<Bool>> {
+  timeline(plans, happenings_of(who, entries), :days)
+    .map(states => states.map(state => state is :held))
+}
 
-// Returns the name with each direction mark in each position, and then with all of them everywhere.
-pub fn marked_spellings(name: Str) -> List<Text> {
-  letters = name.char_list().map(char => "{char}")
-  var spellings = List<Text>()
-  for mark in direction_marks.chars {
-    for at in 0..=letters.size {
-      spellings.push("{letters[..at].join("")}{mark}{letters[at..].join("")}")
-    }
-  }
+pub fn recorded_by(entries: [Entry], day: Int) -> List<Entry> {
+  entries.filter(entry => entry.recorded <= day)
+}
 
-  spellings.push("{direction_marks}{letters.join(direction_marks)}{direction_marks}")
-  spellings
+// Returns those of the model's days that are from `first` to `last`.
+pub fn days_between(first: Str, last: Str) -> List<Int> {
+  List.filled_by(Scale.days.day_count, day => day).filter(day => first <= date(day) <= last)
 }

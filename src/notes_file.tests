@@ -1,5 +1,5 @@
 import ./calendar { Day }
-import ./model
+import ./direction_marks { marked_spellings }
 import ./rules_parser
 
 const header = "note,recorded,vendor,event,happened,withdraws,remark\n"
@@ -114,13 +114,13 @@ test "direction marks in a name never change how its row is read" {
   name = each("Ana", " Ana  Bo ", "نور", "e\u{301}", "at", "007", "'007", "'=A1", "'tis", "a,'=b")
   event = each("given", "'-1")
   plain = parse(file_naming(name, event), office_rules).notes
-  for marked in model.marked_spellings(name) {
+  for marked in marked_spellings(name) {
     expect parse(file_naming(marked, event), office_rules).notes == plain
   }
 }
 
 test "a name with nothing but direction marks is blank" {
-  for blank in model.marked_spellings(each("", " ")) {
+  for blank in marked_spellings(each("", " ")) {
     expect mistake_in("2,1970-01-06,{blank},sold,1970-01-02,,")
       == "3: the vendor's name is blank, or can't be printed"
     expect mistake_in("2,1970-01-06,Bo,given at {blank},1970-01-02,,")
@@ -129,7 +129,7 @@ test "a name with nothing but direction marks is blank" {
 }
 
 test "a remark keeps its direction marks" {
-  for remark in model.marked_spellings(each("", "told Jo", "=1", "'007", "\nten")) {
+  for remark in marked_spellings(each("", "told Jo", "=1", "'007", "\nten")) {
     expect_read_back("Ana", "sold", none, 0, 0, remark)
   }
 }
