@@ -290,7 +290,8 @@ test "ditto marks can't swallow a note" with scenarios {
   })
 }
 
-test "other remarks may have quotes and several lines" with scenarios {
+test "a remark may have quotes and several lines, if its opening quote doesn't end one"
+    with scenarios {
   rows = [
     `13,2026-12-01,Bo,sold,2026-11-20,,"he said ""ten""`,
     `or so"`,
@@ -628,7 +629,7 @@ test "an option that's given two values is refused, and nothing is saved" with s
   })
 }
 
-test "so is one that's given on both sides of the command" with scenarios {
+test "an option that's given on both sides of the command is refused" with scenarios {
   with_example(() => {
     expect run_command("--notes other record Bo sold --notes notes.csv")
       == stopped("--notes was given more than once")
@@ -1411,7 +1412,7 @@ fn arguments_for(entry: Entry, earlier: [Entry]) -> Text {
   }
 }
 
-test "so do record, correct and withdraw, with or without a dry run" (
+test "record, correct and withdraw show the model's gains and losses, even in a dry run" (
   drawn: [Plan; 4],
   steps: Steps,
 ) with scenarios {
@@ -1494,7 +1495,9 @@ test "effect ends with the places and clashes that the model's note changes" (dr
   )
 }
 
-test "so do record, correct and withdraw" (drawn: Drawn) with scenarios {
+test "record, correct and withdraw end with the model's changes to places and clashes" (
+  drawn: Drawn,
+) with scenarios {
   office = drawn.made_valid()
   with_files(
     office.rules_text(),

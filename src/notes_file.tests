@@ -47,7 +47,7 @@ test "any note reads back the same" (name: Text, recorded: Day, happened: Day, r
   expect_read_back(name, "sold", none, recorded, happened, remark)
 }
 
-test "so does any place" (place: Text) {
+test "any place reads back the same" (place: Text) {
   expect_read_back("Ana", each("given", "at"), Place.named(place), 0, 0, "")
 }
 
@@ -212,7 +212,9 @@ test "the old notes read the same once a row is added, however the file is laid 
   expect_row_is_added(layout, remarks, name, remark)
 }
 
-test "so they do when remarks have quotes and line breaks" (layout: Layout) {
+test "the old notes read the same once a row is added, if remarks have quotes and line breaks" (
+  layout: Layout,
+) {
   awkward: List<Text> = [
     "",
     "\"",

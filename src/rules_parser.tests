@@ -178,7 +178,7 @@ test "a line is refused just if the model has no day on which it applies" {
   for line in every_line(each(Verb.all)) { expect_models_verdict([line]) }
 }
 
-test "it's refused even if its other triggers could apply" {
+test "a line with a trigger that can never apply is refused, even if its others could" {
   (trigger, guard) = each(("c ends", "while c"), ("c lapses", "while c"), ("c starts", "unless c"))
   listed = each("{trigger}, d starts", "d starts, {trigger}", "d starts, {trigger}, d ends")
   above = "lapses after 1 day;condition d;starts on b;condition e;starts on a;lapses after 1 day"
@@ -193,7 +193,7 @@ test "a start and another line are refused just if the model always has one undo
   }
 }
 
-test "so is a line that two others undo between them" {
+test "a line is refused just if the model always has one of two others undo it" {
   (weak, strong): (Verb, Verb) = each((:ends, :starts), (:starts, :always_ends))
   proviso = each(provisos)
   for line in every_line(weak) {

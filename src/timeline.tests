@@ -29,7 +29,7 @@ test "any rules and events give the model's timeline" (
   expect_models_timeline(drawn, happenings, :days)
 }
 
-test "so do rules with lapses in weeks, months and years" (
+test "rules with lapses in weeks, months and years give the model's timeline" (
   drawn: [Plan; 4],
   happenings: List<Happening>,
 ) {
@@ -38,7 +38,7 @@ test "so do rules with lapses in weeks, months and years" (
 
 // Few generated cases renew in a short month what a pause has kept from a long one, so this tries
 // each day for a renewal, with each for the start and each lapse.
-test "so does every renewal after a pause" {
+test "every renewal after a pause gives the model's timeline" {
   away = Plan { lines: [], lapse: 1, pauses: [] }
   renewing = model.Line { verb: :renews, when: :event(:c), proviso: :always }
   spot = Plan { lines: [renewing], lapse: each(1, 2, 3), pauses: [0] }
