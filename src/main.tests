@@ -1,26 +1,27 @@
-// These tests run the real main on a simulated machine, where today is 2027-03-01.
+// Runs the real main on a simulated machine, where today is 2027-03-01. The tests that use these
+// helpers are in src/command_tests/, which has a file for each command and for each wider rule.
+import unicode
 import server/scenarios {
   CommandResult, check_all_or_nothing, check_concurrent, move_clock, read_file, read_file_bytes,
   remove_file, run_command, start_command, write_file,
 }
-import unicode
 import ./direction_marks { marked_spellings }
 import ./model {
   DayChoice, Entry, Happening, Plan, Position, Spot, Steps, Who, days_between, held_days,
-  recorded_by,
 }
 import ./place_model { Drawn }
+import ./command_tests/samples { bar_rules, corrected_rows, place_rules, restored_rows }
 
-const example_rules: [u8] = embed "../example/rules.txt"
-const example_notes: [u8] = embed "../example/notes.csv"
+pub const example_rules: [u8] = embed "../example/rules.txt"
+pub const example_notes: [u8] = embed "../example/notes.csv"
 
-fn with_example(scene: fn()) {
+pub fn with_example(scene: fn()) {
   files = [("rules.txt", example_rules), ("notes.csv", example_notes)]
   scenarios.run(main, autostart: false, files: files, scene)
 }
 
 // Starts with these rules, and a notes file that has these rows below its header.
-fn with_files(rules_text: Str, rows: Str, scene: fn()) {
+pub fn with_files(rules_text: Str, rows: Str, scene: fn()) {
   scenarios.run(main, autostart: false, () => {
     write_file("rules.txt", rules_text)
     write_file("notes.csv", "note,recorded,vendor,event,happened,withdraws,remark\n{rows}")
@@ -28,48 +29,19 @@ fn with_files(rules_text: Str, rows: Str, scene: fn()) {
   })
 }
 
-fn printed(lines: Str) -> CommandResult { CommandResult { stdout: "{lines}\n" } }
+pub fn printed(lines: Str) -> CommandResult { CommandResult { stdout: "{lines}\n" } }
 
-fn refused(message: Str) -> CommandResult {
+pub fn refused(message: Str) -> CommandResult {
   CommandResult { exit_code: 1, stderr: "standing: {message}\n" }
 }
 
-fn stopped(message: Str) -> CommandResult { CommandResult { ..refused(message), exit_code: 2 } }
+pub fn stopped(message: Str) -> CommandResult { CommandResult { ..refused(message), exit_code: 2 } }
 
 // Runs a command that has to succeed. Returns its lines, in small letters and with single spaces.
-fn lowercase_lines(arguments: Str) -> List<Text> {
+pub fn lowercase_lines(arguments: Str) -> List<Text> {
   answer = run_command(arguments)
   expect answer.exit_code == 0 and answer.stderr == ""
   answer.stdout.lower_ascii().lines().map(line => line.words().list().join(" "))
-}
-
-test "a late note of an absence saves the spot, but not in what was known before" with scenarios {
-  with_example(() => {
-    expect run_command("timeline ana") == printed("""
-      Ana, as known on 2027-03-01
-      condition       first day   last day    started by                ended by
-      badge           2026-10-01  2027-09-30  badge_issued (note 2)     lapse, 1 year from 2026-10-01 (to come)
-      trial           2026-10-01  2026-10-28  induction (note 1)        lapse, 4 weeks from 2026-10-01
-      established     2026-10-29  no end      lapse of trial
-      agreed_absence  2026-11-04  2026-11-24  absence_agreed (note 12)  came_back (note 11)
-      spot            2026-10-05  2026-12-05  spot_given (note 3)       lapse, 14 days from 2026-11-01 plus 21 paused days
-
-      place          first day   last day
-      station steps  2026-10-05  2026-12-05
-      """)
-    expect run_command("timeline ana --known-on 2026-11-26") == printed("""
-      Ana, as known on 2026-11-26
-      condition       first day   last day    started by             ended by
-      badge           2026-10-01  2027-09-30  badge_issued (note 2)  lapse, 1 year from 2026-10-01 (to come)
-      trial           2026-10-01  2026-10-28  induction (note 1)     lapse, 4 weeks from 2026-10-01
-      established     2026-10-29  no end      lapse of trial
-      agreed_absence  never
-      spot            2026-10-05  2026-11-14  spot_given (note 3)    lapse, 14 days from 2026-11-01
-
-      place          first day   last day
-      station steps  2026-10-05  2026-11-14
-      """)
-  })
 }
 
 test "a withdrawn note still counts on the days before it was withdrawn" with scenarios {
@@ -77,42 +49,6 @@ test "a withdrawn note still counts on the days before it was withdrawn" with sc
     expect run_command("timeline Bo --known-on 2026-11-12").stdout
       .contains("spot            2026-11-10  2026-11-11  spot_given (note 8)    end of badge\n")
     expect not run_command("timeline Bo --known-on 2026-11-13").stdout.contains("barred")
-  })
-}
-
-test "status says what held, and where the office then thought otherwise" with scenarios {
-  with_example(() => {
-    expect run_command("status --on 2026-11-20") == printed("""
-      Standing on 2026-11-20, as known on 2027-03-01
-      vendor  badge  trial  established  agreed_absence           spot
-      Ana     yes    no     yes          yes (no, as known then)  yes (no, as known then)
-      Bo      yes    yes    no           no                       yes
-      """)
-    expect run_command("status ANA --known-on 2026-11-20") == printed("""
-      Standing on 2026-11-20, as known on 2026-11-20
-      vendor  badge  trial  established  agreed_absence  spot
-      Ana     yes    no     yes          no              no
-      """)
-    expect run_command("status Bo") == printed("""
-      Standing on 2027-03-01, as known on 2027-03-01
-      vendor  badge  trial  established  agreed_absence  spot
-      Bo      yes    no     yes          no              no
-      """)
-  })
-}
-
-test "notes says how late each was, and which were withdrawn" with scenarios {
-  with_example(() => {
-    expect run_command("notes Bo") == printed("""
-      Bo, as known on 2027-03-01
-      note  recorded    says                                 remark
-      6     2026-11-09  induction on 2026-11-09
-      7     2026-11-09  badge_issued on 2026-11-09
-      8     2026-11-10  spot_given at library on 2026-11-10
-      9     2026-11-12  barred on 2026-11-12 [withdrawn]
-      10    2026-11-13  note 9 was wrong                     wrong vendor
-      """)
-    expect run_command("notes Ana").stdout.contains("absence_agreed on 2026-11-04 (23 days late)")
   })
 }
 
@@ -393,26 +329,6 @@ test "a vendor who's barred on the day that they get a badge has none" with scen
     expect lowercase_lines("status Cy")[2..] == ["cy no no no no no"]
   })
 }
-
-const bar_rules = """
-  event badge_issued, badge_returned, barred, spot_given, sold
-
-  condition badge
-    starts on badge_issued
-    ends on badge_returned
-    always ends on barred
-    lapses after 1 year
-
-  condition spot
-    starts on spot_given while badge
-    ends when badge ends
-    lapses after 14 days
-    renews on sold
-
-  condition welcome
-    starts when badge starts
-    lapses after 3 days
-  """
 
 test "a bar beats a new badge in either order, but a returned badge doesn't" with scenarios {
   rows = """
@@ -781,60 +697,6 @@ test "a reader that goes away ends the tool with 141" with scenarios {
   })
 }
 
-const place_rules = """
-  event badge_issued, barred, spot_given, spot_given_up, sold, absence_agreed, came_back
-
-  condition badge
-    starts on badge_issued
-    always ends on barred
-
-  condition agreed_absence
-    starts on absence_agreed
-    ends on came_back
-
-  condition spot
-    has a place
-    starts on spot_given while badge
-    ends on spot_given_up
-    ends when badge ends
-    lapses after 14 days
-    renews on sold
-    pauses while agreed_absence
-  """
-
-// Cy is given Ana's spot, and then a late note gives it back to her too.
-const restored_rows = """
-  1,2026-11-01,Ana,badge_issued,2026-11-01,,
-  2,2026-11-01,Ana,spot_given at station steps,2026-11-01,,
-  3,2026-11-02,Bo,badge_issued,2026-11-02,,
-  4,2026-11-02,Bo,spot_given at library,2026-11-02,,
-  5,2026-11-16,Cy,badge_issued,2026-11-16,,
-  6,2026-11-16,Cy,spot_given at Station Steps,2026-11-16,,
-  7,2026-11-16,Di,badge_issued,2026-11-16,,
-  8,2026-11-16,Di,spot_given,2026-11-16,,
-  9,2026-11-17,Di,spot_given at libary,2026-11-17,,
-  10,2026-11-17,Di,,,9,
-  11,2026-11-25,Ana,came_back,2026-11-25,,
-  12,2026-11-27,Ana,absence_agreed,2026-11-04,,
-  13,2026-12-01,Cy,spot_given at library,2026-11-28,,
-  """
-
-test "a note's place is shown as it was first spelled, but not under started by" with scenarios {
-  with_files(place_rules, restored_rows, () => {
-    expect run_command("notes Cy") == printed("""
-      Cy, as known on 2027-03-01
-      note  recorded    says                                               remark
-      5     2026-11-16  badge_issued on 2026-11-16
-      6     2026-11-16  spot_given at station steps on 2026-11-16
-      13    2026-12-01  spot_given at library on 2026-11-28 (3 days late)
-      """)
-    effect = run_command("effect 6").stdout
-    expect effect.lines()[0]
-      == "Note 6 about Cy, recorded on 2026-11-16: spot_given at station steps on 2026-11-16"
-    expect effect.contains("  spot_given (note 6)  ")
-  })
-}
-
 test "a place on another event is a mistake" with scenarios {
   rows = """
     1,2026-11-01,Ana,badge_issued,2026-11-01,,
@@ -901,56 +763,6 @@ test "a vendor isn't new again once all their notes are withdrawn" with scenario
     expect run_command("record Ana sold --new-vendor")
       == refused("there's already a vendor named Ana")
     expect run_command("record Ana sold").exit_code == 0
-  })
-}
-
-test "timeline lists each unbroken stay at a place, by first day and then place" with scenarios {
-  rows = """
-    1,2026-10-01,Eve,badge_issued,2026-10-01,,
-    2,2026-10-01,Eve,spot_given at market,2026-10-01,,
-    3,2026-10-05,Eve,spot_given,2026-10-05,,
-    4,2026-10-10,Eve,spot_given at library,2026-10-10,,
-    5,2026-10-10,Eve,spot_given at bridge,2026-10-10,,
-    6,2026-10-15,Eve,spot_given at library,2026-10-15,,
-    7,2026-11-10,Eve,spot_given,2026-11-10,,
-    8,2026-11-20,Eve,spot_given at market,2026-11-13,,
-    """
-  with_files(place_rules, rows, () => {
-    expect run_command("timeline Eve --known-on 2026-11-30") == printed("""
-      Eve, as known on 2026-11-30
-      condition       first day   last day    started by             ended by
-      badge           2026-10-01  no end      badge_issued (note 1)
-      agreed_absence  never
-      spot            2026-10-01  2026-10-28  spot_given (note 2)    lapse, 14 days from 2026-10-15
-      spot            2026-11-10  2026-11-26  spot_given (note 7)    lapse, 14 days from 2026-11-13
-
-      place    first day   last day
-      market   2026-10-01  2026-10-09
-      bridge   2026-10-10  2026-10-14
-      library  2026-10-10  2026-10-28
-      market   2026-11-13  2026-11-26
-      """)
-  })
-}
-
-test "a start that didn't apply moves nobody, even on the day of one that did" with scenarios {
-  lending_rules = """
-    event given, lent, badge_issued
-    condition badge
-      starts on badge_issued
-    condition spot
-      has a place
-      starts on given while badge
-      starts on lent
-    """
-  rows = """
-    1,2026-10-01,Eve,lent at market,2026-10-01,,
-    2,2026-10-01,Eve,given at bridge,2026-10-01,,
-    3,2026-10-05,Eve,given at library,2026-10-05,,
-    """
-  with_files(lending_rules, rows, () => {
-    expect lowercase_lines("timeline Eve")[4..]
-      == ["", "place first day last day", "market 2026-10-01 no end"]
   })
 }
 
@@ -1106,16 +918,6 @@ test "when two people give out a place at once, the later is told of the earlier
 ) with scenarios {
   with_files(place_rules, restored_rows, () => check_concurrent(first.arguments, second.arguments))
 }
-
-// Bo's spot is corrected to another day, and then to another place.
-const corrected_rows = """
-  1,2026-11-01,Ana,badge_issued,2026-11-01,,
-  2,2026-11-01,Ana,spot_given at station steps,2026-11-01,,
-  3,2026-11-02,Bo,badge_issued,2026-11-02,,
-  4,2026-11-04,Bo,spot_given at library,2026-11-04,,told Jo
-  5,2026-11-05,Bo,spot_given at library,2026-11-02,4,told Jo
-  6,2026-11-06,Bo,spot_given at STATION STEPS,2026-11-02,5,told Jo
-  """
 
 test "a row that corrects a note takes over from it, once it's recorded" with scenarios {
   with_files(place_rules, corrected_rows, () => {
@@ -1306,55 +1108,6 @@ test "mending a place shows no condition, even if another note starts it that da
   })
 }
 
-test "status gives the model's answers, now and as known then" (
-  drawn: [Plan; 4],
-  steps: Steps,
-  day: DayChoice,
-  known_on: DayChoice,
-) with scenarios {
-  (plans, entries) = (model.made_valid(drawn), model.entries(steps))
-  known = recorded_by(entries, known_on)
-  with_files(model.rules_text(plans, :days), model.rows_text(entries), () => {
-    dates = "--on {model.date(day)} --known-on {model.date(known_on)}"
-    var rows = List<Text>()
-    for who in Who.all.filter(each => known.any(entry => entry.who == each)) {
-      (now, then) = (held_days(plans, known, who), held_days(plans, recorded_by(known, day), who))
-      var row = Text(who.name)
-      for at in 0..plans.size {
-        row += if now[at][day] { " yes" } else { " no" }
-        if then[at][day] and not now[at][day] { row += " (yes, as known then)" }
-        if now[at][day] and not then[at][day] { row += " (no, as known then)" }
-      }
-
-      expect lowercase_lines("status {who.name} {dates}")[2..] == [row]
-      rows.push(row)
-    }
-
-    expect lowercase_lines("status {dates}")[2..] == rows
-  })
-}
-
-test "timeline lists the model's days, as known on any date" (
-  drawn: [Plan; 4],
-  steps: Steps,
-  later: DayChoice,
-) with scenarios {
-  (plans, entries) = (model.made_valid(drawn), model.entries(steps))
-  (who, known_on) = (entries[0].who, entries[0].recorded + later)
-  with_files(model.rules_text(plans, :days), model.rows_text(entries), () => {
-    var listed = List.filled(plans.size, List.filled(model.Scale.days.day_count, false))
-    for line in lowercase_lines("timeline {who.name} --known-on {model.date(known_on)}")[2..] {
-      [name, first, last, ..] = line.words().list() else continue
-      at = name.trim_prefix("c").to_int() else panic("a row begins with a condition")
-      for day in days_between(first, if last == "no" { "9999" } else { last }) {
-        listed[at][day] = true
-      }
-    }
-
-    expect listed == held_days(plans, recorded_by(entries, known_on), who)
-  })
-}
-
 // Returns an item such as "c1 loses 7" for each day that the command says is gained or lost.
 fn changes_shown(arguments: Str) -> List<Text> {
   var shown = List<Text>(), condition = ""
@@ -1427,23 +1180,6 @@ test "record, correct and withdraw show the model's gains and losses, even in a 
       expect changes_shown(arguments) == expected
     },
   )
-}
-
-test "timeline adds the model's places, and is otherwise as it would be without them" (drawn: Drawn)
-    with scenarios {
-  office = drawn.made_valid()
-  with_files(office.rules_text(), model.rows_text(office.entries), () => {
-    known = Who.all.filter(who => office.entries.any(entry => entry.who == who))
-    answers = known.map(who => lowercase_lines("timeline {who.name}"))
-    write_file("rules.txt", model.rules_text(office.plans, :days))
-    write_file("notes.csv", model.notes_text(model.entries(drawn.steps)))
-    for at, who in known {
-      var expected = lowercase_lines("timeline {who.name}")
-      rows = office.stay_rows(who)
-      if not rows.is_empty() { expected += ["", "place first day last day"] + rows }
-      expect answers[at] == expected
-    }
-  })
 }
 
 test "places gives the model's holders, as known on any date" (drawn: Drawn, known_on: DayChoice)

@@ -1,0 +1,35 @@
+// `notes`, which lists the notes about a vendor.
+import server/scenarios { run_command }
+import ../main { printed, with_example, with_files }
+import ./samples { place_rules, restored_rows }
+
+test "notes says how late each was, and which were withdrawn" with scenarios {
+  with_example(() => {
+    expect run_command("notes Bo") == printed("""
+      Bo, as known on 2027-03-01
+      note  recorded    says                                 remark
+      6     2026-11-09  induction on 2026-11-09
+      7     2026-11-09  badge_issued on 2026-11-09
+      8     2026-11-10  spot_given at library on 2026-11-10
+      9     2026-11-12  barred on 2026-11-12 [withdrawn]
+      10    2026-11-13  note 9 was wrong                     wrong vendor
+      """)
+    expect run_command("notes Ana").stdout.contains("absence_agreed on 2026-11-04 (23 days late)")
+  })
+}
+
+test "a note's place is shown as it was first spelled, but not under started by" with scenarios {
+  with_files(place_rules, restored_rows, () => {
+    expect run_command("notes Cy") == printed("""
+      Cy, as known on 2027-03-01
+      note  recorded    says                                               remark
+      5     2026-11-16  badge_issued on 2026-11-16
+      6     2026-11-16  spot_given at station steps on 2026-11-16
+      13    2026-12-01  spot_given at library on 2026-11-28 (3 days late)
+      """)
+    effect = run_command("effect 6").stdout
+    expect effect.lines()[0]
+      == "Note 6 about Cy, recorded on 2026-11-16: spot_given at station steps on 2026-11-16"
+    expect effect.contains("  spot_given (note 6)  ")
+  })
+}
