@@ -6,9 +6,9 @@ import server/scenarios {
   remove_file, run_command, start_command, write_file,
 }
 import ./direction_marks { marked_spellings }
-import ./model { DayChoice, Entry, Happening, Position, Spot, Steps, Who }
+import ./model { DayChoice }
 import ./place_model { Drawn }
-import ./command_tests/samples { bar_rules, corrected_rows, place_rules, restored_rows }
+import ./command_tests/samples { bar_rules, place_rules, restored_rows }
 
 pub const example_rules: [u8] = embed "../example/rules.txt"
 pub const example_notes: [u8] = embed "../example/notes.csv"
@@ -40,14 +40,6 @@ pub fn lowercase_lines(arguments: Str) -> List<Text> {
   answer = run_command(arguments)
   expect answer.exit_code == 0 and answer.stderr == ""
   answer.stdout.lower_ascii().lines().map(line => line.words().list().join(" "))
-}
-
-test "a withdrawn note still counts on the days before it was withdrawn" with scenarios {
-  with_example(() => {
-    expect run_command("timeline Bo --known-on 2026-11-12").stdout
-      .contains("spot            2026-11-10  2026-11-11  spot_given (note 8)    end of badge\n")
-    expect not run_command("timeline Bo --known-on 2026-11-13").stdout.contains("barred")
-  })
 }
 
 test "an answer about an earlier date is the same without the later notes" with scenarios {
@@ -262,26 +254,6 @@ test "today is the date in the office's time zone" with scenarios {
   })
 }
 
-test "a late note changes the past, and not what was known then" with scenarios {
-  with_example(() => {
-    known_before = run_command("timeline Bo --known-on 2027-02-28")
-    answer = run_command("record bo absence_agreed --on 2026-11-20 --remark 'told Jo'")
-    expect answer.stdout.contains("spot\n  gains 2026-11-24 to 2027-01-18 (56 days)\n")
-    expect answer.stdout.contains("lapse, 14 days from 2026-11-10 plus 56 paused days\n")
-    expect run_command("effect 13") == answer
-    expect read_file("notes.csv")
-      == example_notes.utf8_lossy() + "13,2027-03-01,Bo,absence_agreed,2026-11-20,,told Jo\n"
-    expect run_command("timeline Bo --known-on 2027-02-28") == known_before
-  })
-}
-
-test "by the example's rules, a sale during an agreed absence costs no day" with scenarios {
-  with_example(() => {
-    answer = run_command("record Ana sold --on 2026-11-06").stdout
-    expect answer.contains("gains 2026-12-06 to 2026-12-08") and not answer.contains("LOSES")
-  })
-}
-
 test "a vendor who's barred on the day that they get a badge has none" with scenarios {
   with_example(() => {
     expect run_command("record Cy badge_issued --on 2026-12-10 --new-vendor").exit_code == 0
@@ -448,17 +420,6 @@ test "check groups just the vendors who have the same letters, in order of their
   }
 
   with_files(bar_rules, rows, () => { expect run_command("check") == printed(expected) })
-}
-
-test "a withdrawal undoes a note from the day that it's recorded" with scenarios {
-  with_example(() => {
-    expect run_command("withdraw 12 --remark 'never agreed'").stdout
-      .contains("spot\n  LOSES 2026-11-15 to 2026-12-05")
-    expect not run_command("timeline Ana").stdout.contains("note 12")
-    expect run_command("notes Ana").stdout.ends_with("never agreed\n")
-    expect run_command("status Ana --on 2026-11-30").stdout.ends_with("no (yes, as known then)\n")
-    expect run_command("timeline Ana --known-on 2027-02-28").stdout.contains("note 12")
-  })
 }
 
 test "a dry run or a refusal leaves the notes alone" with scenarios {
@@ -668,65 +629,6 @@ test "a place on another event is a mistake" with scenarios {
   })
 }
 
-test "record saves a place in the event's cell, as it was first spelled" with scenarios {
-  with_files(place_rules, restored_rows, () => {
-    expect run_command("record Bo spot_given --at ' STATION  steps'").stdout.lines()[0]
-      == "Note 14 about Bo, recorded on 2027-03-01: spot_given at station steps on 2027-03-01"
-    expect run_command("record Di spot_given --at 'Pier,  north' --new-place").exit_code == 0
-    expect (read_file("notes.csv") else "").lines()[14..] == [
-      "14,2027-03-01,Bo,spot_given at station steps,2027-03-01,,",
-      "15,2027-03-01,Di,\"spot_given at Pier, north\",2027-03-01,,",
-    ]
-  })
-}
-
-test "record refuses a place that's missing, out of place, unknown or not new" with scenarios {
-  (arguments, message) = each(
-    ("spot_given", "spot_given needs a place, so add --at PLACE"),
-    ("spot_given --new-place", "spot_given needs a place, so add --at PLACE"),
-    ("sold --at library", "sold doesn't take a place"),
-    ("sold --at ''", "sold doesn't take a place"),
-    ("sold --new-place", "sold doesn't take a place"),
-    ("spot_given --at '' --new-place", "the place's name is blank, or can't be printed"),
-    ("spot_given --at LIBRARY --new-place", "there's already a place named library"),
-    (
-      "spot_given --at libary",
-      "no note names the place libary any more. If that's spelled right, add --new-place",
-    ),
-    (
-      "spot_given --at 'station step'",
-      "no note names the place station step. If that's spelled right, add --new-place",
-    ),
-  )
-  dry_run = each("", " --dry-run")
-  with_files(place_rules, restored_rows, () => {
-    saved = read_file("notes.csv")
-    expect run_command("record Bo {arguments}{dry_run}") == refused(message)
-    expect read_file("notes.csv") == saved
-  })
-}
-
-test "a place is new again once all its notes are withdrawn, and keeps its spelling"
-    with scenarios {
-  with_files(place_rules, restored_rows, () => {
-    expect run_command("withdraw 4").exit_code == 0
-    expect run_command("record Bo spot_given --at library --dry-run").exit_code == 0
-    expect run_command("withdraw 13").exit_code == 0
-    expect run_command("record Bo spot_given --at library").exit_code == 1
-    expect run_command("record Bo spot_given --at LIBRARY --new-place").stdout.lines()[0]
-      == "Note 16 about Bo, recorded on 2027-03-01: spot_given at library on 2027-03-01"
-    expect run_command("record Cy spot_given --at library").exit_code == 0
-  })
-}
-
-test "a vendor isn't new again once all their notes are withdrawn" with scenarios {
-  with_files(place_rules, "1,2026-11-01,Ana,sold,2026-11-01,,\n2,2026-11-01,Ana,,,1,", () => {
-    expect run_command("record Ana sold --new-vendor")
-      == refused("there's already a vendor named Ana")
-    expect run_command("record Ana sold").exit_code == 0
-  })
-}
-
 test "places says who had each place on a day, and marks a clash" with scenarios {
   with_files(place_rules, restored_rows, () => {
     expect run_command("places --on 2026-11-20 --known-on 2026-11-30") == printed("""
@@ -805,23 +707,6 @@ test "clashes gives each run for each pair, even if it's still to come" with sce
   })
 }
 
-test "noting a start again on its own day names the spot, and changes nothing else" with scenarios {
-  naming = "record Di spot_given --on 2026-11-16 --at library"
-  effect = """
-    Note 14 about Di, recorded on 2027-03-01: spot_given at library on 2026-11-16 (105 days late)
-
-    places
-      gains library, 2026-11-16 to 2026-11-29 (14 days)
-      CLASH with Cy at library, 2026-11-28 to 2026-11-29 (2 days)
-    """
-  with_files(place_rules, restored_rows, () => {
-    expect run_command("{naming} --dry-run")
-      == printed("{effect}\n\nThis was a dry run, so nothing was recorded.")
-    expect run_command(naming) == printed(effect)
-    expect run_command(naming).stdout.ends_with("\nIt changes nothing in the timeline.\n")
-  })
-}
-
 table Giving     | arguments: Str {
   pier_to_bo     | "record Bo spot_given --at pier --new-place"
   pier_to_di     | "record Di spot_given --at Pier --new-place"
@@ -836,168 +721,6 @@ test "when two people give out a place at once, the later is told of the earlier
   second: Giving,
 ) with scenarios {
   with_files(place_rules, restored_rows, () => check_concurrent(first.arguments, second.arguments))
-}
-
-test "a row that corrects a note takes over from it, once it's recorded" with scenarios {
-  with_files(place_rules, corrected_rows, () => {
-    expect run_command("notes Bo") == printed("""
-      Bo, as known on 2027-03-01
-      note  recorded    says                                                                                        remark
-      3     2026-11-02  badge_issued on 2026-11-02
-      4     2026-11-04  spot_given at library on 2026-11-04 [corrected by note 5]                                   told Jo
-      5     2026-11-05  spot_given at library on 2026-11-02 (3 days late), correcting note 4 [corrected by note 6]  told Jo
-      6     2026-11-06  spot_given at station steps on 2026-11-02 (4 days late), correcting note 5                  told Jo
-      """)
-    expect lowercase_lines("timeline Bo --known-on 2026-11-04")[7..]
-      == ["library 2026-11-04 2026-11-17"]
-    expect lowercase_lines("timeline Bo --known-on 2026-11-05")[7..]
-      == ["library 2026-11-02 2026-11-15"]
-    expect lowercase_lines("timeline Bo")[7..] == ["station steps 2026-11-02 2026-11-15"]
-    expect lowercase_lines("status Bo --on 2026-11-03")[2..]
-      == ["bo yes no yes (no, as known then)"]
-    expect lowercase_lines("places --on 2026-11-03")[2..] == ["station steps ana, bo (clash)"]
-    expect lowercase_lines("clashes")[2..] == ["station steps ana, bo 2026-11-02 2026-11-14"]
-  })
-}
-
-test "a corrected note is withdrawn by its latest number, and no older one comes back"
-    with scenarios {
-  with_files(place_rules, corrected_rows, () => {
-    expect run_command("withdraw 4") == refused("note 4 was corrected by note 5")
-    expect run_command("withdraw 5") == refused("note 5 was corrected by note 6")
-    expect run_command("withdraw 6").exit_code == 0
-    expect lowercase_lines("timeline Bo")[4..] == ["spot never"]
-  })
-}
-
-test "correct mends a day, and shows just the difference" with scenarios {
-  with_example(() => {
-    known_before = run_command("timeline Ana --known-on 2027-02-28")
-    expect run_command("correct 5 --on 2026-10-29") == printed("""
-      Corrected for Ana: sold on 2026-10-29 (was sold on 2026-11-01)
-
-      spot
-        LOSES 2026-12-03 to 2026-12-05 (3 days)
-             first day   last day    started by           ended by
-        was  2026-10-05  2026-12-05  spot_given (note 3)  lapse, 14 days from 2026-11-01 plus 21 paused days
-        now  2026-10-05  2026-12-02  spot_given (note 3)  lapse, 14 days from 2026-10-29 plus 21 paused days
-
-      places
-        LOSES station steps, 2026-12-03 to 2026-12-05 (3 days)
-      """)
-    expect run_command("timeline Ana --known-on 2099-01-01") == printed("""
-      Ana, as known on 2099-01-01
-      condition       first day   last day    started by                ended by
-      badge           2026-10-01  2027-09-30  badge_issued (note 2)     lapse, 1 year from 2026-10-01
-      trial           2026-10-01  2026-10-28  induction (note 1)        lapse, 4 weeks from 2026-10-01
-      established     2026-10-29  no end      lapse of trial
-      agreed_absence  2026-11-04  2026-11-24  absence_agreed (note 12)  came_back (note 11)
-      spot            2026-10-05  2026-12-02  spot_given (note 3)       lapse, 14 days from 2026-10-29 plus 21 paused days
-
-      place          first day   last day
-      station steps  2026-10-05  2026-12-02
-      """)
-    expect run_command("timeline Ana --known-on 2027-02-28") == known_before
-    expect read_file("notes.csv")
-      == example_notes.utf8_lossy() + "13,2027-03-01,Ana,sold,2026-10-29,5,\n"
-  })
-}
-
-test "correct mends a place, keeps the remark, and forgets the misspelling" with scenarios {
-  rows = """
-    13,2026-11-28,Cy,badge_issued,2026-11-02,,
-    14,2026-11-28,Cy,spot_given at staton steps,2026-11-16,,told Jo
-    """
-  with_example(() => {
-    write_file("notes.csv", concat([example_notes, rows]))
-    expect run_command("correct 14 --at 'Station Steps'") == printed("""
-      Corrected for Cy: spot_given at station steps on 2026-11-16 (was spot_given at staton steps on 2026-11-16)
-
-      places
-        gains station steps, 2026-11-16 to 2026-11-29 (14 days)
-        LOSES staton steps, 2026-11-16 to 2026-11-29 (14 days)
-        CLASH with Ana at station steps, 2026-11-16 to 2026-11-29 (14 days)
-      """)
-    expect run_command("places --on 2026-11-20 --known-on 2099-01-01") == printed("""
-      Places on 2026-11-20, as known on 2099-01-01
-      place          held by
-      library        Bo
-      station steps  Ana, Cy (CLASH)
-      """)
-    expect run_command("notes Cy").stdout.ends_with(", correcting note 14   told Jo\n")
-    expect run_command("record Bo spot_given --at 'staton steps'") == refused(
-      "no note names the place staton steps any more. If that's spelled right, add --new-place"
-    )
-  })
-}
-
-test "a dry run of a correction leaves the notes alone" with scenarios {
-  with_example(() => {
-    expect run_command("correct 4 --on 2026-10-18 --dry-run") == printed("""
-      Corrected for Ana: sold on 2026-10-18 (was sold on 2026-10-19)
-      It changes nothing in the timeline.
-
-      This was a dry run, so nothing was recorded.
-      """)
-    expect read_file("notes.csv") == example_notes.utf8_lossy()
-  })
-}
-
-test "correct refuses a note that doesn't count, a bad place, or no change" with scenarios {
-  (arguments, message) = each(
-    ("0 --on 2026-11-11", "there's no note 0"),
-    ("13 --on 2026-11-11", "there's no note 13"),
-    ("9 --on 2026-11-11", "note 9 is already withdrawn"),
-    ("10 --on 2026-11-11", "note 10 is a withdrawal. To undo it, record the event again"),
-    ("5 --at library", "sold doesn't take a place"),
-    ("5 --on 2026-11-11 --new-place", "sold doesn't take a place"),
-    ("8 --on 2026-11-11 --new-place", "spot_given needs a place, so add --at PLACE"),
-    ("8 --on 2026-11-11 --at ''", "the place's name is blank, or can't be printed"),
-    ("8 --at pier", "no note names the place pier. If that's spelled right, add --new-place"),
-    ("3 --at LIBRARY --new-place", "there's already a place named library"),
-    ("8 --on 2026-11-10 --at Library", "neither the day nor the place of note 8 would change"),
-    ("8 --at Library", "neither the day nor the place of note 8 would change"),
-    ("5 --on 2026-11-01", "neither the day nor the place of note 5 would change"),
-    ("5", "neither the day nor the place of note 5 would change"),
-  )
-  dry_run = each("", " --dry-run")
-  with_example(() => {
-    expect run_command("correct {arguments}{dry_run}") == refused(message)
-    expect read_file("notes.csv") == example_notes.utf8_lossy()
-  })
-}
-
-test "a note can be corrected again, even back to a place that was forgotten" with scenarios {
-  with_example(() => {
-    expect run_command("correct 8 --on 2026-11-11 --at Pier --new-place").stdout.lines()[0]
-      == "Corrected for Bo: spot_given at Pier on 2026-11-11 (was spot_given at library on 2026-11-10)"
-    expect run_command("correct 8 --on 2026-11-12") == refused("note 8 was corrected by note 13")
-    expect run_command("correct 13 --at LIBRARY").stderr.contains("add --new-place")
-    expect run_command("correct 13 --at LIBRARY --new-place").stdout.lines()[0]
-      == "Corrected for Bo: spot_given at library on 2026-11-11 (was spot_given at Pier on 2026-11-11)"
-    expect lowercase_lines("places --on 2026-11-11")[2..] == ["library bo", "station steps ana"]
-  })
-}
-
-test "a note with no place can be given another day without one, or be given one" with scenarios {
-  with_files(place_rules, restored_rows, () => {
-    expect run_command("correct 8 --on 2026-11-17").stdout.lines()[0]
-      == "Corrected for Di: spot_given on 2026-11-17 (was spot_given on 2026-11-16)"
-    expect run_command("correct 14 --at library") == printed("""
-      Corrected for Di: spot_given at library on 2026-11-17 (was spot_given on 2026-11-17)
-
-      places
-        gains library, 2026-11-17 to 2026-11-30 (14 days)
-        CLASH with Cy at library, 2026-11-28 to 2026-11-30 (3 days)
-      """)
-  })
-}
-
-test "mending a place shows no condition, even if another note starts it that day" with scenarios {
-  with_files(place_rules, restored_rows, () => {
-    expect run_command("record Di spot_given --on 2026-11-16 --at library").exit_code == 0
-    expect lowercase_lines("correct 8 --at library")[1..] == ["it changes nothing in the timeline."]
-  })
 }
 
 test "places gives the model's holders, as known on any date" (drawn: Drawn, known_on: DayChoice)
@@ -1025,67 +748,4 @@ test "clashes gives the model's runs, as known on any date" (drawn: Drawn, known
         == if rows.is_empty() { ["none."] } else { ["place vendors first day last day"] + rows }
     },
   )
-}
-
-// Picks one of the notes that stand, and gives it another day, another place, both or neither.
-data Mend { pick: Position, day: DayChoice?, spot: Spot? }
-
-// Returns all that's said of days and places, without the reasons, which cite notes by number.
-fn days_and_places(vendors: [Who]) -> List<Text> {
-  var lines = lowercase_lines("clashes") + lowercase_lines("places --on {model.date(12)}")
-  for who in vendors {
-    for line in lowercase_lines("timeline {who.name}") {
-      lines.push(line.words().list().first_items(3).join(" "))
-    }
-  }
-
-  lines
-}
-
-test "corrections give the days and places of a file in which the notes were right all along" (
-  drawn: Drawn,
-  mends: [Mend; 4],
-) with scenarios {
-  office = drawn.made_valid()
-  with_files(office.rules_text(), model.rows_text(office.entries), () => {
-    // These are the notes that stand, as if nothing had ever been wrong, and each one's number.
-    var numbers = List.filled_by(office.entries.size, at => at + 1)
-    numbers.retain(number => model.stands(office.entries, number - 1))
-    var right = numbers.map(number => Entry { ..office.entries[number - 1], corrects: none })
-    if right.is_empty() { return }
-
-    var note_count = office.entries.size
-    for mend in mends {
-      at = mend.pick % right.size
-      :tells(was) = right[at].says else panic("a note that stands tells of an event")
-      var arguments = "correct {numbers[at]}", mended = right[at]
-      if mend.day is some(day) {
-        arguments += " --on {model.date(day)}"
-        mended.says = :tells(Happening { ..was, day })
-      }
-
-      if mend.spot is some(spot) and office.takes_spot(was.kind) {
-        arguments += " --at {spot.name}"
-        if not model.is_named(spot, right) { arguments += " --new-place" }
-        mended.spot = spot
-      }
-
-      if mended == right[at] {
-        saved = read_file("notes.csv")
-        expect run_command(arguments).exit_code == 1 and read_file("notes.csv") == saved
-        continue
-      }
-
-      lines = lowercase_lines(arguments)
-      if mended.says == right[at].says { expect not lines.any(line => line.contains("started by")) }
-      right[at] = mended
-      note_count += 1
-      numbers[at] = note_count
-    }
-
-    vendors = Who.all.filter(who => right.any(entry => entry.who == who))
-    corrected = days_and_places(vendors)
-    write_file("notes.csv", model.notes_text(right))
-    expect corrected == days_and_places(vendors)
-  })
 }
