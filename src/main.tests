@@ -1,13 +1,10 @@
 // Runs the real main on a simulated machine, where today is 2027-03-01. The tests that use these
 // helpers are in src/command_tests/, which has a file for each command and for each wider rule.
-import unicode
 import server/scenarios {
   CommandResult, check_all_or_nothing, check_concurrent, move_clock, read_file, read_file_bytes,
   remove_file, run_command, start_command, write_file,
 }
 import ./direction_marks { marked_spellings }
-import ./model { DayChoice }
-import ./place_model { Drawn }
 import ./command_tests/samples { bar_rules, place_rules, restored_rows }
 
 pub const example_rules: [u8] = embed "../example/rules.txt"
@@ -135,70 +132,6 @@ test "direction marks in a name never change what a command prints or saves" wit
       expect run_command(command.replace("NAME", "'{marked}'")) == answer
       expect read_file("notes.csv") == saved
     }
-  })
-}
-
-test "a mistake is reported with its file and line" with scenarios {
-  with_example(() => {
-    expect run_command("check") == printed("No mistakes in 5 conditions and 12 notes.")
-
-    write_file("other", "event sold\ncondition seller\nstarts on sold")
-    expect run_command("check --rules other")
-      == refused("notes.csv, line 2: the rules have no event named induction")
-    expect run_command("check --notes other")
-      == refused("other, line 1: there's no column named note")
-    expect run_command("check --rules notes.csv").stderr
-      .starts_with("standing: notes.csv, line 1: ")
-    expect run_command("check --notes x")
-      == CommandResult { exit_code: 2, stderr: "standing: \"x\": no such file or folder\n" }
-    expect run_command("timeline Ana --known-on 2026-02-30").exit_code == 2
-  })
-}
-
-test "a line that would let a barred vendor keep her spot is a mistake" with scenarios {
-  line = "ends when badge ends"
-  with_example(() => {
-    write_file("notes.csv", concat([example_notes, "13,2026-12-01,Ana,barred,2026-10-20,,\n"]))
-    write_file("rules.txt", example_rules.replace(line, "{line} while badge"))
-    expect run_command("check")
-      == refused("rules.txt, line 30: \"when badge ends while badge\" can never apply")
-
-    write_file("rules.txt", example_rules.replace(line, "{line} unless badge"))
-    expect lowercase_lines("timeline Ana").last() == "station steps 2026-10-05 2026-10-19"
-  })
-}
-
-test "ditto marks can't swallow a note" with scenarios {
-  rows = "13,2026-12-01,Bo,sold,2026-11-20,,\"\n14,2026-12-01,Ana,sold,2026-12-01,,\"\n"
-  command = each("check", "status Ana --on 2026-12-10", "record Ana sold")
-  with_example(() => {
-    write_file("notes.csv", concat([example_notes, rows]))
-    expect run_command(command) == refused(
-      "notes.csv, line 14: a cell's opening quote ends its line, so it could swallow the next row"
-    )
-  })
-}
-
-test "a remark may have quotes and several lines, if its opening quote doesn't end one"
-    with scenarios {
-  rows = [
-    `13,2026-12-01,Bo,sold,2026-11-20,,"he said ""ten""`,
-    `or so"`,
-    `14,2026-12-01,Ana,sold,2026-12-01,,""""`,
-    `"15","2026-12-01","Bo","sold","2026-12-01","","'`,
-    `by phone`,
-    `"`,
-  ]
-  with_example(() => {
-    write_file("notes.csv", concat([example_notes, rows.join("\n")]))
-    expect run_command("check") == printed("No mistakes in 5 conditions and 15 notes.")
-
-    for remark in ["\"", "\nby phone", "\r\nby phone", "\r", "ten,\"\n"] {
-      expect run_command("record Bo sold --remark '{remark}'").exit_code == 0
-    }
-
-    expect run_command("correct 15 --on 2026-11-30").exit_code == 0
-    expect run_command("check") == printed("No mistakes in 5 conditions and 21 notes.")
   })
 }
 
@@ -356,70 +289,6 @@ test "`always ends` only applies when its guard lets it" with scenarios {
       Di      no      no
       """)
   })
-}
-
-test "check points out vendors whose names look alike, and they stay separate" with scenarios {
-  rows = """
-    1,2026-12-10,O'Neill,sold,2026-12-10,,
-    2,2026-12-10,Jose,sold,2026-12-10,,
-    3,2026-12-10,O’Neill,sold,2026-12-10,,
-    4,2026-12-10,José,sold,2026-12-10,,
-    5,2026-12-10,JOSE,sold,2026-12-10,,
-    6,2026-12-10,o neill,sold,2026-12-10,,
-    7,2026-12-10,Ana,sold,2026-12-10,,
-    8,2026-12-10,Anna,sold,2026-12-10,,
-    """
-  with_files(bar_rules, rows, () => {
-    expect run_command("check") == printed("""
-      No mistakes in 3 conditions and 8 notes.
-      These may be one vendor: O'Neill (note 1), O’Neill (note 3), o neill (note 6)
-      These may be one vendor: Jose (note 2), José (note 4)
-      """)
-    expect lowercase_lines("status")[2..].size == 7
-  })
-}
-
-// A letter, alone and with accents, some of which Unicode can't split off.
-table Letter | forms: List<Text> {
-  o          | ["o", "ó", "ø", "o\u{323}\u{300}"]
-  l          | ["l", "ł", "ľ", "ḷ"]
-  alpha      | ["α", "ά", "ἀ", "ἄ"]
-}
-
-const gaps: List<Text> = ["", " ", "'", "’", "ʼ", "ʻ", "`", "´", "-", "–", ". ", "_", "·"]
-
-type Accent = Int where 0 <= it < 4
-type Gap = Int where 0 <= it < 13
-
-// Each of these is another vendor, and those with the same letters look alike.
-data Name { letters: [Letter; 2], accent: Accent, gap: Gap }
-
-// A note is about one of six names, and may have it in capitals.
-type NameChoice = Int where 0 <= it < 6
-data Mention { name: NameChoice, is_upper: Bool }
-
-test "check groups just the vendors who have the same letters, in order of their first notes" (
-  names: [Name; 6],
-  mentions: [Mention; 10],
-) with scenarios {
-  var rows = "", firsts = List<(Name, Text)>()
-  for at, mention in mentions {
-    name = names[mention.name]
-    small = name.letters[0].forms[name.accent] + gaps[name.gap] + name.letters[1].forms[0]
-    spelled = if mention.is_upper { unicode.upper(small) } else { small }
-    rows += "{at + 1},2026-12-10,{spelled},sold,2026-12-10,,\n"
-    if not firsts.any(first => first.0 == name) { firsts.push((name, "{spelled} (note {at + 1})")) }
-  }
-
-  var expected = "No mistakes in 3 conditions and 10 notes."
-  for (name, _) in firsts {
-    alike = firsts.filter(other => other.0.letters == name.letters)
-    if alike.size > 1 and alike[0].0 == name {
-      expected += "\nThese may be one vendor: {alike.map(each => each.1).join(", ")}"
-    }
-  }
-
-  with_files(bar_rules, rows, () => { expect run_command("check") == printed(expected) })
 }
 
 test "a dry run or a refusal leaves the notes alone" with scenarios {
@@ -619,94 +488,6 @@ test "a reader that goes away ends the tool with 141" with scenarios {
   })
 }
 
-test "a place on another event is a mistake" with scenarios {
-  rows = """
-    1,2026-11-01,Ana,badge_issued,2026-11-01,,
-    2,2026-11-02,Ana,sold at library,2026-11-02,,
-    """
-  with_files(place_rules, rows, () => {
-    expect run_command("check") == refused("notes.csv, line 3: sold doesn't take a place")
-  })
-}
-
-test "places says who had each place on a day, and marks a clash" with scenarios {
-  with_files(place_rules, restored_rows, () => {
-    expect run_command("places --on 2026-11-20 --known-on 2026-11-30") == printed("""
-      Places on 2026-11-20, as known on 2026-11-30
-      place          held by
-      library        nobody
-      station steps  Ana, Cy (CLASH)
-      (no place)     Di
-      """)
-    expect run_command("places --known-on 2026-11-15") == printed("""
-      Places on 2026-11-15, as known on 2026-11-15
-      place          held by
-      library        Bo
-      station steps  nobody
-      """)
-    expect run_command("places").stdout
-      .starts_with("Places on 2027-03-01, as known on 2027-03-01\n")
-  })
-}
-
-test "places and vendors sort whatever their case, and are spelled as first noted" with scenarios {
-  rows = """
-    1,2026-10-01,Bo,given at Pier,2026-10-01,,
-    2,2026-10-01,Bo,,,1,
-    3,2026-10-01,BO,given at pier,2026-10-01,,
-    4,2026-10-01,ana,given at PIER,2026-10-01,,
-    5,2026-10-01,Cy,given at bridge,2026-10-01,,
-    """
-  with_files("event given\ncondition spot\nstarts on given\nhas a place", rows, () => {
-    expect run_command("places").stdout.lines()[2..] == ["bridge  Cy", "Pier    ana, Bo (CLASH)"]
-  })
-}
-
-test "asking about places is refused if no condition has one" with scenarios {
-  with_files(bar_rules, "", () => {
-    expect run_command(each("places", "clashes"))
-      == refused("no condition in the rules has a place")
-  })
-}
-
-test "clashes lists a clash once the note that caused it is known" with scenarios {
-  with_files(place_rules, restored_rows, () => {
-    expect run_command("clashes --known-on 2026-11-26")
-      == printed("Clashes, as known on 2026-11-26\nNone.")
-    expect run_command("clashes --known-on 2026-11-30") == printed("""
-      Clashes, as known on 2026-11-30
-      place          vendors  first day   last day
-      station steps  Ana, Cy  2026-11-16  2026-11-29
-      """)
-    expect lowercase_lines("clashes")[2..] == ["station steps ana, cy 2026-11-16 2026-11-27"]
-  })
-}
-
-test "clashes gives each run for each pair, even if it's still to come" with scenarios {
-  rows = """
-    1,2026-10-01,Fay,badge_issued,2026-10-01,,
-    2,2026-10-01,Eve,badge_issued,2026-10-01,,
-    3,2026-10-01,Gus,badge_issued,2026-10-01,,
-    4,2026-10-01,Fay,spot_given at market,2026-10-01,,
-    5,2026-10-02,Hal,spot_given at market,2026-10-02,,
-    6,2026-10-05,Eve,spot_given at market,2026-10-05,,
-    7,2026-10-08,Eve,spot_given_up,2026-10-08,,
-    8,2026-10-08,Gus,spot_given at market,2026-10-08,,
-    9,2026-10-12,Eve,spot_given at market,2026-10-12,,
-    10,2026-10-20,Gus,barred,2026-10-09,,
-    """
-  with_files(place_rules, rows, () => {
-    expect run_command("clashes --known-on 2026-10-15") == printed("""
-      Clashes, as known on 2026-10-15
-      place   vendors   first day   last day
-      market  Eve, Fay  2026-10-05  2026-10-07
-      market  Fay, Gus  2026-10-08  2026-10-14
-      market  Eve, Fay  2026-10-12  2026-10-14
-      market  Eve, Gus  2026-10-12  2026-10-21
-      """)
-  })
-}
-
 table Giving     | arguments: Str {
   pier_to_bo     | "record Bo spot_given --at pier --new-place"
   pier_to_di     | "record Di spot_given --at Pier --new-place"
@@ -721,31 +502,4 @@ test "when two people give out a place at once, the later is told of the earlier
   second: Giving,
 ) with scenarios {
   with_files(place_rules, restored_rows, () => check_concurrent(first.arguments, second.arguments))
-}
-
-test "places gives the model's holders, as known on any date" (drawn: Drawn, known_on: DayChoice)
-    with scenarios {
-  office = drawn.made_valid()
-  with_files(
-    office.rules_text(),
-    model.rows_text(office.entries),
-    () => for day in 0..30 by 3 {
-      expect lowercase_lines("places --on {model.date(day)} --known-on {model.date(known_on)}")[2..]
-        == office.known_on(known_on).holder_rows(day)
-    },
-  )
-}
-
-test "clashes gives the model's runs, as known on any date" (drawn: Drawn, known_on: DayChoice)
-    with scenarios {
-  office = drawn.made_valid()
-  with_files(
-    office.rules_text(),
-    model.rows_text(office.entries),
-    () => for day in [Int(known_on), 100] {
-      rows = office.known_on(day).clash_rows()
-      expect lowercase_lines("clashes --known-on {model.date(day)}")[1..]
-        == if rows.is_empty() { ["none."] } else { ["place vendors first day last day"] + rows }
-    },
-  )
 }
