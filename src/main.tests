@@ -1,11 +1,10 @@
 // Runs the real main on a simulated machine, where today is 2027-03-01. The tests that use these
 // helpers are in src/command_tests/, which has a file for each command and for each wider rule.
 import server/scenarios {
-  CommandResult, check_all_or_nothing, check_concurrent, move_clock, read_file, read_file_bytes,
-  remove_file, run_command, start_command, write_file,
+  CommandResult, check_all_or_nothing, check_concurrent, read_file, read_file_bytes, remove_file,
+  run_command, start_command, write_file,
 }
-import ./direction_marks { marked_spellings }
-import ./command_tests/samples { bar_rules, place_rules, restored_rows }
+import ./command_tests/samples { place_rules, restored_rows }
 
 pub const example_rules: [u8] = embed "../example/rules.txt"
 pub const example_notes: [u8] = embed "../example/notes.csv"
@@ -37,258 +36,6 @@ pub fn lowercase_lines(arguments: Str) -> List<Text> {
   answer = run_command(arguments)
   expect answer.exit_code == 0 and answer.stderr == ""
   answer.stdout.lower_ascii().lines().map(line => line.words().list().join(" "))
-}
-
-test "an answer about an earlier date is the same without the later notes" with scenarios {
-  question = each(
-    "status",
-    "status Bo --on 2026-12-01",
-    "timeline Ana",
-    "timeline Bo",
-    "notes Bo",
-    "places --on 2026-11-20",
-    "clashes",
-  )
-  (day, known_count) =
-    each(("2026-09-30", 0), ("2026-11-01", 4), ("2026-11-12", 9), ("2026-11-26", 11))
-  with_example(() => {
-    answer = run_command("{question} --known-on {day}")
-    write_file(
-      "notes.csv",
-      example_notes.utf8_lossy().lines().first_items(1 + known_count).join("\n"),
-    )
-    expect run_command("{question} --known-on {day}") == answer
-  })
-}
-
-test "a vendor is unknown until a note about them is recorded" with scenarios {
-  with_example(() => {
-    expect run_command("timeline Bo --known-on 2026-11-08")
-      == refused("no note about \"Bo\" was recorded by 2026-11-08")
-  })
-}
-
-test "a sale saves the spot though its row has the name in another form" with scenarios {
-  (name, other_form) = each(("Ana", "Ana\u{200b}"), ("Işık", "IŞIK"), ("Ali", "ALİ"))
-  with_example(() => {
-    earlier = example_notes.utf8_lossy().replace("Ana", name)
-    write_file("notes.csv", "{earlier}13,2026-12-01,{other_form},sold,2026-12-01,,\n")
-    expect lowercase_lines("status --on 2026-12-10")[2..].sorted()
-      == ["{name.lower_ascii()} yes no yes no yes", "bo yes no yes no no"].sorted()
-  })
-}
-
-test "a pasted name is taken on the command line, and saved without its marks" with scenarios {
-  with_example(() => {
-    expect lowercase_lines("status Ana\u{200f}") == lowercase_lines("status Ana")
-    expect run_command("record Ana\u{200f} sold").exit_code == 0
-    expect run_command("record Bo spot_given --at library\u{200e}").exit_code == 0
-    expect read_file("notes.csv")
-      == example_notes.utf8_lossy()
-        + "13,2027-03-01,Ana,sold,2027-03-01,,\n14,2027-03-01,Bo,spot_given at library,2027-03-01,,\n"
-  })
-}
-
-test "a pasted name is taken in the file, and shown without its marks" with scenarios {
-  rows = """
-    13,2026-12-01,Ana\u{200f},sold,2026-12-01,,
-    14,2026-12-03,Bo,spot_given at \u{2066}station steps\u{2069},2026-12-03,,
-    15,2026-12-03,\u{202b}Cy\u{202c},induction,2026-12-03,,
-    """
-  with_example(() => {
-    write_file("notes.csv", concat([example_notes, rows]))
-    expect run_command("clashes --known-on 2026-12-31") == printed("""
-      Clashes, as known on 2026-12-31
-      place          vendors  first day   last day
-      station steps  Ana, Bo  2026-12-03  2026-12-14
-      """)
-    expect run_command("status cy\u{200e} --known-on 2026-12-10") == printed("""
-      Standing on 2026-12-10, as known on 2026-12-10
-      vendor  badge  trial  established  agreed_absence  spot
-      Cy      no     yes    no           no              no
-      """)
-  })
-}
-
-test "direction marks in a name never change what a command prints or saves" with scenarios {
-  (command, name) = each(
-    ("status NAME", "Bo"),
-    ("status NAME", "Cy"),
-    ("timeline NAME", "Bo"),
-    ("notes NAME", "Bo"),
-    ("record NAME sold --on 2026-11-20", "Bo"),
-    ("record NAME sold --new-vendor", "Bo"),
-    ("record NAME sold --new-vendor", "007"),
-    ("record NAME sold --new-vendor", ""),
-    ("record Bo spot_given --on 2026-11-16 --at NAME", "station steps"),
-    ("record Bo spot_given --new-place --at NAME", ""),
-    ("correct 8 --new-place --at NAME", "שוק"),
-  )
-  with_example(() => {
-    answer = run_command(command.replace("NAME", "'{name}'"))
-    saved = read_file("notes.csv")
-    for marked in marked_spellings(name) {
-      write_file("notes.csv", example_notes)
-      expect run_command(command.replace("NAME", "'{marked}'")) == answer
-      expect read_file("notes.csv") == saved
-    }
-  })
-}
-
-test "notes that were recorded after today aren't left out silently" with scenarios {
-  with_example(() => {
-    write_file("notes.csv", concat([example_notes, "13,2027-03-02,Ana,barred,2027-03-01,,\n"]))
-    answer = run_command("timeline Ana")
-    expect answer.stderr
-      == "standing: the notes from 13 on were recorded after today, and are left out\n"
-    expect answer.exit_code == 0 and not answer.stdout.contains("barred")
-  })
-}
-
-test "effect doesn't show a loss from a note that was recorded after today" with scenarios {
-  with_example(() => {
-    write_file("notes.csv", concat([example_notes, "13,2027-03-02,Ana,barred,2027-03-01,,\n"]))
-    answer = run_command("effect 13")
-    expect answer.stdout == "" and answer.stderr.contains("recorded after today")
-  })
-}
-
-test "every answer is the same without the notes recorded after today, but for a warning"
-    with scenarios {
-  question = each(
-    "check",
-    "status",
-    "status Cy",
-    "timeline Ana",
-    "notes Ana",
-    "places --on 2026-11-20",
-    "clashes",
-    "effect 12",
-    "effect 13",
-    "effect 14",
-  )
-  later = each(
-    "13,2027-03-02,Ana,barred,2027-03-01,,\n",
-    "13,2027-03-02,Aná,sold,2027-03-01,,\n",
-    "13,2027-03-02,Bo,spot_given at station steps,2026-11-15,,\n",
-    "13,2027-03-02,Ana,,,12,\n14,2037-01-01,Cy,induction,2026-11-01,,\n",
-  )
-  warning = "standing: the notes from 13 on were recorded after today, and are left out\n"
-  with_example(() => {
-    answer = run_command(question)
-    write_file("notes.csv", concat([example_notes, later]))
-    expect run_command(question) == CommandResult { ..answer, stderr: warning + answer.stderr }
-  })
-}
-
-test "today is the date in the office's time zone" with scenarios {
-  with_example(() => {
-    expect run_command("TZ=HST10 timeline Ana").stdout.starts_with("Ana, as known on 2027-02-28\n")
-  })
-}
-
-test "a vendor who's barred on the day that they get a badge has none" with scenarios {
-  with_example(() => {
-    expect run_command("record Cy badge_issued --on 2026-12-10 --new-vendor").exit_code == 0
-    expect run_command("record Cy barred --on 2026-12-10").stdout
-      .contains("\nbadge\n  LOSES 2026-12-10 to 2027-12-09 (365 days)\n")
-    expect lowercase_lines("status Cy")[2..] == ["cy no no no no no"]
-  })
-}
-
-test "a bar beats a new badge in either order, but a returned badge doesn't" with scenarios {
-  rows = """
-    1,2026-12-01,Eve,badge_issued,2026-12-01,,
-    2,2026-12-01,Eve,spot_given,2026-12-01,,
-    3,2026-12-10,Cy,badge_issued,2026-12-10,,
-    4,2026-12-10,Cy,spot_given,2026-12-10,,
-    5,2026-12-10,Cy,barred,2026-12-10,,
-    6,2026-12-10,Di,barred,2026-12-10,,
-    7,2026-12-10,Di,badge_issued,2026-12-10,,
-    8,2026-12-10,Eve,badge_returned,2026-12-10,,
-    9,2026-12-10,Eve,badge_issued,2026-12-10,,
-    """
-  with_files(bar_rules, rows, () => {
-    expect run_command("status --known-on 2026-12-10") == printed("""
-      Standing on 2026-12-10, as known on 2026-12-10
-      vendor  badge  spot  welcome
-      Cy      no     no    no
-      Di      no     no    no
-      Eve     yes    yes   no
-      """)
-  })
-}
-
-test "a bar on a badge's first day leaves no period, so nothing starts with it" with scenarios {
-  rows = """
-    1,2026-12-10,Cy,badge_issued,2026-12-10,,
-    2,2026-12-12,Cy,barred,2026-12-10,,
-    """
-  with_files(bar_rules, rows, () => {
-    expect run_command("effect 2") == printed("""
-      Note 2 about Cy, recorded on 2026-12-12: barred on 2026-12-10 (2 days late)
-
-      badge
-        LOSES 2026-12-10 to 2027-12-09 (365 days)
-             first day   last day    started by             ended by
-        was  2026-12-10  2027-12-09  badge_issued (note 1)  lapse, 1 year from 2026-12-10 (to come)
-
-      welcome
-        LOSES 2026-12-10 to 2026-12-12 (3 days)
-             first day   last day    started by      ended by
-        was  2026-12-10  2026-12-12  start of badge  lapse, 3 days from 2026-12-10 (to come)
-      """)
-  })
-}
-
-test "a bar is named before a plain end on its day, and a later start works" with scenarios {
-  rows = """
-    1,2026-12-01,Cy,badge_issued,2026-12-01,,
-    2,2026-12-01,Cy,spot_given,2026-12-01,,
-    3,2026-12-10,Cy,badge_returned,2026-12-10,,
-    4,2026-12-10,Cy,badge_issued,2026-12-10,,
-    5,2026-12-10,Cy,barred,2026-12-10,,
-    6,2026-12-20,Cy,badge_issued,2026-12-20,,
-    """
-  with_files(bar_rules, rows, () => {
-    expect run_command("timeline Cy --known-on 2026-12-31") == printed("""
-      Cy, as known on 2026-12-31
-      condition  first day   last day    started by             ended by
-      badge      2026-12-01  2026-12-09  badge_issued (note 1)  barred (note 5)
-      badge      2026-12-20  2027-12-19  badge_issued (note 6)  lapse, 1 year from 2026-12-20 (to come)
-      spot       2026-12-01  2026-12-09  spot_given (note 2)    end of badge
-      welcome    2026-12-01  2026-12-03  start of badge         lapse, 3 days from 2026-12-01
-      welcome    2026-12-20  2026-12-22  start of badge         lapse, 3 days from 2026-12-20
-      """)
-  })
-}
-
-test "`always ends` only applies when its guard lets it" with scenarios {
-  appeal_rules = """
-    event appeal_lodged, badge_issued, barred
-
-    condition appeal
-      starts on appeal_lodged
-
-    condition badge
-      starts on badge_issued
-      always ends on barred unless appeal
-    """
-  rows = """
-    1,2026-12-10,Cy,appeal_lodged,2026-12-10,,
-    2,2026-12-10,Cy,badge_issued,2026-12-10,,
-    3,2026-12-10,Cy,barred,2026-12-10,,
-    4,2026-12-10,Di,badge_issued,2026-12-10,,
-    5,2026-12-10,Di,barred,2026-12-10,,
-    """
-  with_files(appeal_rules, rows, () => {
-    expect run_command("status --known-on 2026-12-10") == printed("""
-      Standing on 2026-12-10, as known on 2026-12-10
-      vendor  appeal  badge
-      Cy      yes     yes
-      Di      no      no
-      """)
-  })
 }
 
 test "a dry run or a refusal leaves the notes alone" with scenarios {
@@ -438,25 +185,6 @@ test "only the run that creates the notes file says so" with scenarios {
     expect run_command("record Cy sold --new-vendor").stderr
       == "standing: started a new file, notes.csv\n"
     expect run_command("record Di sold --new-vendor").stderr == ""
-  })
-}
-
-test "a clock that went back can't add to what was known earlier" with scenarios {
-  with_example(() => {
-    expect run_command("record Ana sold").exit_code == 0
-    move_clock(-24h)
-    expect run_command("record Ana sold")
-      == refused("the last note was recorded on 2027-03-01, so the next can't be recorded earlier")
-  })
-}
-
-test "a note from a clock that was ahead can be mended by hand" with scenarios {
-  with_example(() => {
-    write_file("notes.csv", concat([example_notes, "13,2037-03-01,Ana,sold,2037-03-01,,\n"]))
-    expect run_command("record Bo sold").exit_code == 1
-    write_file("notes.csv", concat([example_notes, "13,2027-03-01,Ana,sold,2027-03-01,,\n"]))
-    expect run_command("check") == printed("No mistakes in 5 conditions and 13 notes.")
-    expect run_command("record Bo sold").exit_code == 0
   })
 }
 
