@@ -61,6 +61,13 @@ test "a place may have the word at in its name" {
   expect_read_back("Ana", each("given", "at"), Place.named(each("at", "bench at pier")), 0, 0, "")
 }
 
+test "any spaces may stand around the event, the word at and the place" {
+  (event, gap) = (each("given", "at"), each(" ", "  ", "\u{a0}", " \t"))
+  cell = ["", event, "at", "station", "steps", ""].join(gap)
+  expect parse("{header}1,1970-01-06,Ana,{cell},1970-01-02,,", office_rules).notes[0].event()
+    == notes.Event { name: event, day: 1, note_number: 1, place: Place.named("station steps") }
+}
+
 fn mistake_in_file(text: Str) -> Text {
   _ = parse(text, office_rules) catch mistake { return "{mistake.line}: {mistake.message}" }
 
@@ -126,6 +133,16 @@ test "a name with nothing but direction marks is blank" {
     expect mistake_in("2,1970-01-06,Bo,given at {blank},1970-01-02,,")
       == "3: the place's name is blank, or can't be printed"
   }
+}
+
+test "a direction mark in an event's name, or in the word at, is a mistake" {
+  (cell, unknown) = each(
+    ("sold\u{200f}", "sold\u{200f}"),
+    ("given\u{200f} at pier", "given\u{200f}"),
+    ("given \u{200f}at pier", "given \u{200f}at pier"),
+  )
+  expect mistake_in("2,1970-01-06,Bo,{cell},1970-01-02,,")
+    == "3: the rules have no event named {unknown}"
 }
 
 test "a remark keeps its direction marks" {

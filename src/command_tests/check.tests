@@ -46,6 +46,18 @@ test "a place on another event is a mistake" with scenarios {
   })
 }
 
+// Notes 9 and 10 are both Bo's, and 10 withdraws 9.
+test "a row that can't withdraw a note for two reasons is refused for the first" with scenarios {
+  (number, message) = each(
+    (10, "note 10 is a withdrawal. To undo it, record the event again"),
+    (9, "note 9 is about another vendor"),
+  )
+  with_example(() => {
+    write_file("notes.csv", concat([example_notes, "13,2026-12-01,Ana,,,{number},\n"]))
+    expect run_command("check") == refused("notes.csv, line 14: {message}")
+  })
+}
+
 test "ditto marks can't swallow a note" with scenarios {
   rows = "13,2026-12-01,Bo,sold,2026-11-20,,\"\n14,2026-12-01,Ana,sold,2026-12-01,,\"\n"
   command = each("check", "status Ana --on 2026-12-10", "record Ana sold")

@@ -1,6 +1,8 @@
 // `correct`, which mends a note's day or place.
 import server/scenarios { read_file, run_command, write_file }
-import ../main { example_notes, lowercase_lines, printed, refused, with_example, with_files }
+import ../main {
+  example_notes, example_rules, lowercase_lines, printed, refused, with_example, with_files,
+}
 import ../model { DayChoice, Entry, Happening, Position, Spot, Steps, Who }
 import ../place_model { Drawn }
 import ./samples { corrected_rows, place_rules, restored_rows }
@@ -124,6 +126,23 @@ test "a note with no place can be given another day without one, or be given one
       places
         gains library, 2026-11-17 to 2026-11-30 (14 days)
         CLASH with Cy at library, 2026-11-28 to 2026-11-30 (3 days)
+      """)
+  })
+}
+
+test "naming the latest start of a vendor who has moved dates the place from the move"
+    with scenarios {
+  rows = """
+    1,2026-11-01,Ana,badge_issued,2026-11-01,,
+    2,2026-11-01,Ana,spot_given,2026-11-01,,
+    3,2026-11-10,Ana,spot_given,2026-11-10,,moved
+    """
+  with_files(example_rules.utf8_lossy(), rows, () => {
+    expect run_command("correct 3 --at 'market gate' --new-place") == printed("""
+      Corrected for Ana: spot_given at market gate on 2026-11-10 (was spot_given on 2026-11-10)
+
+      places
+        gains market gate, 2026-11-10 to 2026-11-23 (14 days)
       """)
   })
 }

@@ -55,6 +55,15 @@ test "effect doesn't show a loss from a note that was recorded after today" with
   })
 }
 
+test "effect says that there's no such note if it was recorded after today" with scenarios {
+  with_example(() => {
+    write_file("notes.csv", concat([example_notes, "13,2999-01-01,Ana,barred,2026-11-01,,\n"]))
+    answer = run_command("effect 13")
+    expect answer.exit_code == 1 and answer.stdout == ""
+    expect answer.stderr.ends_with("standing: there's no note 13\n")
+  })
+}
+
 test "every answer is the same without the notes recorded after today, but for a warning"
     with scenarios {
   question = each(

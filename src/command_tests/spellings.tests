@@ -1,7 +1,7 @@
 // A name's case, invisible characters and direction marks don't make another vendor or place.
 import server/scenarios { read_file, run_command, write_file }
 import ../direction_marks { marked_spellings }
-import ../main { example_notes, lowercase_lines, printed, with_example }
+import ../main { example_notes, lowercase_lines, printed, refused, with_example }
 
 test "a sale saves the spot though its row has the name in another form" with scenarios {
   (name, other_form) = each(("Ana", "Ana\u{200b}"), ("Işık", "IŞIK"), ("Ali", "ALİ"))
@@ -42,6 +42,13 @@ test "a pasted name is taken in the file, and shown without its marks" with scen
       vendor  badge  trial  established  agreed_absence  spot
       Cy      no     yes    no           no              no
       """)
+  })
+}
+
+test "a pasted name that has no notes is refused without its marks" with scenarios {
+  with_example(() => {
+    expect run_command("timeline C\u{200f}y --known-on 2026-12-31")
+      == refused("no note about \"Cy\" was recorded by 2026-12-31")
   })
 }
 

@@ -63,6 +63,38 @@ test "timeline lists each unbroken stay at a place, by first day and then place"
   })
 }
 
+test "timeline joins the days of two starts at one place, however it's spelled" with scenarios {
+  moving_rules = """
+    event induction, given
+
+    condition trial
+      starts on induction
+      lapses after 1 month
+
+    condition spot
+      has a place
+      starts on given
+    """
+  rows = """
+    1,2026-01-31,Cy,given at pier,2026-01-31,,
+    2,2026-02-10,Cy,given at bridge,2026-02-10,,
+    3,2026-02-12,Cy,given at Bridge,2026-02-12,,
+    4,2026-02-12,Cy,induction,2026-01-31,,
+    """
+  with_files(moving_rules, rows, () => {
+    expect run_command("timeline Cy --known-on 2026-03-15") == printed("""
+      Cy, as known on 2026-03-15
+      condition  first day   last day    started by          ended by
+      trial      2026-01-31  2026-02-27  induction (note 4)  lapse, 1 month from 2026-01-31
+      spot       2026-01-31  no end      given (note 1)
+
+      place   first day   last day
+      pier    2026-01-31  2026-02-09
+      bridge  2026-02-10  no end
+      """)
+  })
+}
+
 test "a start that didn't apply moves nobody, even on the day of one that did" with scenarios {
   lending_rules = """
     event given, lent, badge_issued

@@ -1,6 +1,6 @@
 // `withdraw`, which adds a note that an earlier one was wrong.
-import server/scenarios { run_command }
-import ../main { lowercase_lines, refused, with_example, with_files }
+import server/scenarios { run_command, write_file }
+import ../main { example_notes, lowercase_lines, printed, refused, with_example, with_files }
 import ./samples { corrected_rows, place_rules }
 
 test "a withdrawal undoes a note from the day that it's recorded" with scenarios {
@@ -29,5 +29,20 @@ test "a corrected note is withdrawn by its latest number, and no older one comes
     expect run_command("withdraw 5") == refused("note 5 was corrected by note 6")
     expect run_command("withdraw 6").exit_code == 0
     expect lowercase_lines("timeline Bo")[4..] == ["spot never"]
+  })
+}
+
+test "withdrawing a correction doesn't bring the old note back" with scenarios {
+  rows = """
+    13,2026-12-01,Ana,spot_given at pier,2026-10-05,3,
+    14,2026-12-02,Ana,,,13,
+    """
+  with_example(() => {
+    write_file("notes.csv", concat([example_notes, rows]))
+    expect run_command("status Ana --on 2026-10-20 --known-on 2026-12-31") == printed("""
+      Standing on 2026-10-20, as known on 2026-12-31
+      vendor  badge  trial  established  agreed_absence  spot
+      Ana     yes    yes    no           no              no (yes, as known then)
+      """)
   })
 }
