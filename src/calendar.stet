@@ -1,5 +1,7 @@
-// Days as numbers, and the lengths of time that rules can state.
+// Days as numbers, today's date, and the lengths of time that rules can state.
+import system
 import time
+import zone
 
 pub type Day = time.DayNumber
 
@@ -55,3 +57,8 @@ fn days_in_months(day: Day, months: Int) -> Int {
 }
 
 pub fn date(day: Day) -> time.Date { time.Date.from_day_number(day) }
+
+// Returns the date in the machine's time zone.
+pub fn today() -> Day {
+  zone.local(system.time_zone()).to_local(Clock.now()).date.day_number()
+}

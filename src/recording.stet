@@ -48,7 +48,7 @@ spec fn is_named(place: Place?, given: Text?) -> Bool {
   Place.named(name) is some(typed) and place?.key == typed.key
 }
 
-pub fn record(edit book: Notebook, rules: Rules, request: Request, today: Day) -> Note {
+pub fn add_to_notebook(edit book: Notebook, rules: Rules, request: Request, today: Day) -> Note {
   // A note can't be backdated, so recording one never changes what was known on an earlier day.
   claim if succeeds {
     result.recorded == today and book.notes == (old book).notes + [result]
