@@ -5,7 +5,7 @@ import ./fairness
 import ./impact
 import ./meaning { applies, days_left, happened, holds, lapses }
 import ./noted
-import ./notes { Event, Note, Notebook, Vendor }
+import ./notes { Content, Event, Note, Notebook, Vendor }
 import ./rules { Clause, Condition, Rules }
 
 // `untouched` names conditions that the event can't change, and `safe` names those to which it can
@@ -51,6 +51,11 @@ fn Reach.is_steady(self, clause: Clause, must_hold: Bool) -> Bool {
   @untouched.has(guard.condition) or (@safe.has(guard.condition) and guard.must_hold == must_hold)
 }
 
+// A correction isn't one more note of its event, since it takes one away too.
+pub spec fn is_one_more(content: Content, event: Str) -> Bool {
+  content is :tells(told) and told.event == event and told.corrects is none
+}
+
 // `more` has the notes of `fewer` and any number of others that tell of the event, on any days.
 pub proof fn no_day_is_lost(
   rules: Rules,
@@ -61,9 +66,7 @@ pub proof fn no_day_is_lost(
 ) {
   require reach.fits(rules)
   require every note in fewer { more.has(note) }
-  require every note in more {
-    fewer.has(note) or (note.content is :happened(event, _, _) and event == reach.event)
-  }
+  require every note in more { fewer.has(note) or is_one_more(note.content, reach.event) }
 
   claim every name in reach.safe {
     every day: Day {
@@ -101,7 +104,7 @@ pub proof fn no_loss_is_shown(
 ) {
   require reach.fits(rules), rules.conditions.has(condition), reach.safe.has(condition.name)
   require 1 <= number <= book.notes.size
-  require book.notes[number - 1].content is :happened(event, _, _) and event == reach.event
+  require is_one_more(book.notes[number - 1].content, reach.event)
   claim if impact.of_note(rules, book, number) returns effect {
     not impact.shows_loss(effect.changes, condition.name, day)
   }

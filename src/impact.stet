@@ -3,7 +3,7 @@ import ./calendar { Day }
 import ./clashes { Clash }
 import ./difference { Span, days_only_in, includes }
 import ./noted
-import ./notes { Event, Note, Notebook, Refusal, Vendor }
+import ./notes { Note, Notebook, Refusal, Telling, Vendor }
 import ./places { Stay, has_stay }
 import ./rules { Condition, Rules }
 import ./timeline { Timeline, periods_of }
@@ -12,7 +12,7 @@ import ./timeline { Timeline, periods_of }
 // a correction of the place alone has none, though a period may now cite its number.
 pub data Impact {
   note: Note,
-  corrected: Event?,  // If the note is a correction, this is the event as it was.
+  corrected: Telling?,  // If the note is a correction, this is what the wrong one told.
   before: Timeline,
   after: Timeline,
   changes: List<Change>,
@@ -79,13 +79,13 @@ pub fn of_note(rules: Rules, book: Notebook, number: Int) -> Impact fails Refusa
   note = book.note(number)
   before = timeline.of_vendor(rules, book.notes[..number - 1], note.vendor)
   after = timeline.of_vendor(rules, book.notes[..number], note.vendor)
-  corrected = if note.content is :corrects(wrong, _, _, _) {
-    book.note(wrong).event()
+  corrected = if note.telling()?.corrects is some(wrong) {
+    book.note(wrong).telling()
   } else {
     none
   }
 
-  is_place_alone = corrected is some(was) and was.day == note.event()?.day
+  is_place_alone = corrected is some(was) and was.day == note.telling()?.day
   changes: List<Change> = if is_place_alone {
     proof noted.corrected_place_changes_no_condition(rules, book, number)
     []

@@ -1,16 +1,16 @@
 // What the rules mean for a vendor, given the office's notes. Like src/meaning.stet, it's only for
 // claims.
 import ./meaning { happened, happened_at }
-import ./notes { Event, Note, Notebook, Place, Vendor }
+import ./notes { Event, Note, Notebook, Place, Telling, Vendor }
 import ./rules { Rules }
 
 // Whether a note about this vendor tells of the event on that day, and hasn't been withdrawn or
 // corrected.
 pub spec fn stands(all: [Note], vendor: Vendor, event: Str, day: Int) -> Bool {
   any note in all {
-    note.content is :happened(name, on, _) | :corrects(_, name, on, _)
-      and name == event
-      and on == day
+    note.content is :tells(told)
+      and told.event == event
+      and told.day == day
       and counts(note, all, vendor)
   }
 }
@@ -18,10 +18,10 @@ pub spec fn stands(all: [Note], vendor: Vendor, event: Str, day: Int) -> Bool {
 // The same, for a note that names the place with this key.
 pub spec fn stands_at(all: [Note], vendor: Vendor, event: Str, place: Str, day: Int) -> Bool {
   any note in all {
-    note.content is :happened(name, on, some(named)) | :corrects(_, name, on, some(named))
-      and name == event
-      and on == day
-      and named.key == place
+    note.content is :tells(told)
+      and told.event == event
+      and told.day == day
+      and told.place?.key == place
       and counts(note, all, vendor)
   }
 }
@@ -29,7 +29,7 @@ pub spec fn stands_at(all: [Note], vendor: Vendor, event: Str, place: Str, day: 
 spec fn counts(note: Note, all: [Note], vendor: Vendor) -> Bool {
   note.vendor.key == vendor.key and not any other in all {
     other.vendor.key == vendor.key
-      and other.content is :withdraws(wrong) | :corrects(wrong, _, _, _)
+      and other.content is :withdraws(wrong) | :tells(Telling { corrects: some(wrong), .. })
       and wrong == note.number
   }
 }
@@ -141,18 +141,17 @@ pub spec fn is_reordering(b: [Note], a: [Note], positions: [Int]) -> Bool {
       0 <= position < b.size
         and b[position].vendor.key == a[at].vendor.key
         and match a[at].content {
-          :happened(event, day, place) => b[position].content is :happened(name, on, named)
-            and name == event
-            and on == day
-            and named?.key == place?.key
+          :tells(told) => b[position].content is :tells(retold)
+            and retold.event == told.event
+            and retold.day == told.day
+            and retold.place?.key == told.place?.key
+            and match (told.corrects, retold.corrects) {
+              (some(number), some(moved)) => positions.get(number - 1) == moved - 1
+              (none, none) => true
+              else => false
+            }
           :withdraws(number) =>
             b[position].content is :withdraws(moved) and positions.get(number - 1) == moved - 1
-          :corrects(number, event, day, place) => b[position].content
-              is :corrects(moved, name, on, named)
-            and positions.get(number - 1) == moved - 1
-            and name == event
-            and on == day
-            and named?.key == place?.key
         }
     }
 }
@@ -193,11 +192,8 @@ pub proof fn arrival_is_ignored(
 }
 
 spec fn without_place(note: Note) -> Note {
-  match note.content {
-    :happened(event, day, _) => Note { ..note, content: :happened(event, day, none) }
-    :corrects(wrong, event, day, _) => Note { ..note, content: :corrects(wrong, event, day, none) }
-    :withdraws(_) => note
-  }
+  :tells(told) = note.content else return note
+  Note { ..note, content: :tells(Telling { ..told, place: none }) }
 }
 
 // Naming places, or naming others, changes no day of any condition. Nor can the line `has a place`,
@@ -218,8 +214,9 @@ pub proof fn places_change_no_condition(rules: Rules, a: [Note], b: [Note], vend
 // A correction that keeps the day changes no day of any condition.
 pub proof fn corrected_place_changes_no_condition(rules: Rules, book: Notebook, number: Int) {
   require 1 <= number <= book.notes.size
-  require book.notes[number - 1].content is :corrects(wrong, _, day, _)
-    and book.notes[wrong - 1].event()?.day == day
+  require book.notes[number - 1].content is :tells(now)
+    and now.corrects is some(wrong)
+    and book.notes[wrong - 1].event()?.day == now.day
 
   spec before = book.notes[..number - 1]
   spec after = book.notes[..number]
@@ -271,8 +268,9 @@ pub proof fn correction_is_as_if_right(
   vendor: Vendor,
 ) {
   require 1 <= number <= book.notes.size
-  require book.notes[number - 1].content is :corrects(wrong, _, day, place)
-    and is_put_right(right, book.notes[..number - 1], wrong, day, place)
+  require book.notes[number - 1].content is :tells(now)
+    and now.corrects is some(wrong)
+    and is_put_right(right, book.notes[..number - 1], wrong, now.day, now.place)
 
   spec corrected = book.notes[..number]
   claim give_same_days(rules, corrected, right, vendor)

@@ -55,38 +55,37 @@ fn name_key(name: Str) -> Text {
   unicode.nfc(folded.replace("ı", "i").replace("i\u{307}", "i"))
 }
 
-pub type Content =
-  | happened(event: Text, day: Day, place: Place?)
-  | withdraws(number: Int)
-  | corrects(number: Int, event: Text, day: Day, place: Place?)  // what that note should have said
+pub type Content = tells(Telling) | withdraws(number: Int)
 
-// An event as the notes file and the answers give it, such as "spot_given at library".
-pub fn event_text(event: Str, place: Place?) -> Text {
-  if place is some(named) { "{event} at {named.name}" } else { event }
+// What a note says happened. If it `corrects` a note, this is what that one should have said.
+pub data Telling { event: Text, day: Day, place: Place? = none, corrects: Int? = none }
+
+// The event as the notes file and the answers give it, such as "spot_given at library".
+pub fn Telling.event_text(self) -> Text {
+  if @place is some(named) { "{@event} at {named.name}" } else { @event }
 }
 
 pub data Note { number: Int, recorded: Day, vendor: Vendor, content: Content, remark: Text = "" }
 
-pub fn Note.place(self) -> Place? {
-  if @content is :happened(_, _, place) | :corrects(_, _, _, place) { place } else { none }
+// Returns none for a withdrawal.
+pub fn Note.telling(self) -> read Telling? {
+  if @content is :tells(told) { told } else { none }
 }
 
-// Returns what the note says happened, or none for a withdrawal.
+pub fn Note.place(self) -> Place? { @telling()?.place }
+
+// Returns what the note says happened, for the rules to work on, or none for a withdrawal.
 pub fn Note.event(self) -> Event? {
-  match @content {
-    :happened(name, day, place) | :corrects(_, name, day, place) => Event {
-      name,
-      day,
-      note_number: @number,
-      place,
-    }
-    :withdraws(_) => none
-  }
+  told = try @telling()
+  Event { name: told.event, day: told.day, note_number: @number, place: told.place }
 }
 
 // Returns the number of the note that this one withdraws or corrects, which then no longer counts.
 pub fn Note.cancels(self) -> Int? {
-  if @content is :withdraws(number) | :corrects(number, _, _, _) { number } else { none }
+  match @content {
+    :tells(told) => told.corrects
+    :withdraws(number) => number
+  }
 }
 
 // Notes are only ever added, so a wrong one is withdrawn or corrected by a later one.
@@ -111,10 +110,10 @@ pub type Notebook { pub readonly notes: List<Note> = [], canceled: Set<Int> = Se
   }
   // A correction tells of the same event as the note that it corrects, on another day or elsewhere.
   claim every note in @notes {
-    if note.content is :corrects(number, event, day, place) {
-      @notes.get(number - 1)?.event() is some(was)
-        and was.name == event
-        and (was.day != day or was.place?.key != place?.key)
+    if note.content is :tells(now) and now.corrects is some(number) {
+      @notes.get(number - 1)?.content is some(:tells(was))
+        and was.event == now.event
+        and (was.day != now.day or was.place?.key != now.place?.key)
     }
   }
 
@@ -158,10 +157,13 @@ pub fn Notebook.note(self, number: Int) -> Note fails Refusal {
   @notes[number - 1]
 }
 
-// Returns the event of a note that still counts, and so can be withdrawn or corrected.
-pub fn Notebook.standing_event(self, number: Int) -> Event fails Refusal {
-  event = @note(number).event() else fail Refusal.is_a_withdrawal(number)
-  if not @canceled.has(number) { return event }
+// Returns what note `number` tells, if a new note about `vendor` may withdraw or correct it. Staff
+// are only told the first reason that it may not, so the order of these tests matters.
+pub fn Notebook.telling_to_cancel(self, number: Int, vendor: Vendor) -> Telling fails Refusal {
+  target = @note(number)
+  told = target.telling() else fail Refusal.is_a_withdrawal(number)
+  if target.vendor.key != vendor.key { fail Refusal.other_vendor(number) }
+  if not @canceled.has(number) { return told }
 
   later = @notes.first_where(note => note.cancels() == number) else panic("a note canceled it")
   if later.content is :withdraws(_) { fail Refusal.already_withdrawn(number) }
@@ -177,13 +179,9 @@ pub fn Notebook.add(edit self, note: Note) fails Refusal {
   }
 
   if note.cancels() is some(number) {
-    target = @note(number)
-    if target.content is :withdraws(_) { fail Refusal.is_a_withdrawal(number) }
-    if target.vendor.key != note.vendor.key { fail Refusal.other_vendor(number) }
-
-    was = @standing_event(number)
-    if note.event() is some(now) {
-      if now.name != was.name { fail Refusal.other_event(number) }
+    was = @telling_to_cancel(number, note.vendor)
+    if note.content is :tells(now) {
+      if now.event != was.event { fail Refusal.other_event(number) }
       if now.day == was.day and now.place?.key == was.place?.key { fail Refusal.no_change(number) }
     }
 
@@ -261,8 +259,12 @@ pub fn cancellations(notes: [Note]) -> Map<Int, Cancellation> {
 
   var found = Map<Int, Cancellation>()
   for note in notes {
-    if note.content is :withdraws(number) { found[number] = :withdrawn }
-    if note.content is :corrects(number, _, _, _) { found[number] = :corrected_by(note.number) }
+    number = note.cancels() else continue
+    found[number] = if note.content is :withdraws(_) {
+      :withdrawn
+    } else {
+      :corrected_by(note.number)
+    }
   }
 
   found

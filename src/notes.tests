@@ -7,7 +7,7 @@ fn sample() -> Notebook {
     number: 1,
     recorded: 5,
     vendor: vendor("Ana"),
-    content: :happened("sold", 1, none),
+    content: :tells(Telling { event: "sold", day: 1 }),
   })
 
   book.add(Note { number: 2, recorded: 8, vendor: vendor("ana"), content: :withdraws(1) })
@@ -26,7 +26,7 @@ test "a note that doesn't fit the earlier ones is refused" {
     number: 3,
     recorded: 8,
     vendor: vendor("Ana"),
-    content: :happened("sold", 20, none),
+    content: :tells(Telling { event: "sold", day: 20 }),
   }
 
   expect book.add(Note { ..next, number: 4 }) fails :wrong_number(3)

@@ -4,7 +4,7 @@ import time
 import unicode
 import ./calendar
 import ./mistake { Mistake }
-import ./notes { Content, Note, Notebook, Place, Vendor }
+import ./notes { Content, Note, Notebook, Place, Telling, Vendor }
 import ./rules { Rules }
 
 // A row has `event` and `happened`, or `withdraws`. A correction has all three, since it withdraws
@@ -81,7 +81,7 @@ fn read_rows(text: Str, rules: Rules) -> Notebook {
     var note = read_note(reader, rules)
 
     // Every note gets a place as it was first spelled, so every answer does.
-    if edit note.content is :happened(_, _, some(place)) | :corrects(_, _, _, some(place)) {
+    if edit note.content is :tells(Telling { place: some(place), .. }) {
       place = copy spellings.get_or_insert(place.key, place)
     }
 
@@ -99,12 +99,9 @@ fn read_note(reader: csv.Reader, rules: Rules) -> Note {
   vendor = Vendor.named(unmarked_cell(reader, "vendor"))
     else fail Mistake { line, message: "the vendor's name is blank, or can't be printed" }
   content: Content = match (row.event, row.happened, row.withdraws) {
-    (some(cell), some(date), wrong) => {
+    (some(cell), some(date), corrects) => {
       (event, place) = read_event(cell, reader, rules)
-      match wrong {
-        some(number) => :corrects(number, event, date.day_number(), place)
-        none => :happened(event, date.day_number(), place)
-      }
+      :tells(Telling { event, day: date.day_number(), place, corrects })
     }
     (none, none, some(number)) => :withdraws(number)
     else => fail Mistake {
@@ -182,13 +179,13 @@ fn addition(text: Str, note: Note) -> Text {
 }
 
 fn row_from(note: Note) -> Row {
-  event = note.event()
+  telling = note.telling()
   Row {
     note: note.number,
     recorded: calendar.date(note.recorded),
     vendor: note.vendor.name,
-    event: event.map(told => notes.event_text(told.name, told.place)),
-    happened: event.map(told => calendar.date(told.day)),
+    event: telling?.event_text(),
+    happened: telling.map(told => calendar.date(told.day)),
     withdraws: note.cancels(),
     remark: note.remark,
   }

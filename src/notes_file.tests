@@ -35,9 +35,13 @@ fn expect_read_back(
   remark: Str,
 ) {
   vendor = Vendor.named(name) else return
-  first = Note { number: 1, recorded, vendor, content: :happened(event, happened, place), remark }
+  told = Telling { event, day: happened, place }
+  first = Note { number: 1, recorded, vendor, content: :tells(told), remark }
   other_day: Day = if happened == 0 { 1 } else { 0 }
-  for content in [Content.withdraws(1), Content.corrects(1, event, other_day, place)] {
+  for content in [
+    Content.withdraws(1),
+    Content.tells(Telling { ..told, day: other_day, corrects: 1 }),
+  ] {
     second = Note { ..first, number: 2, content }
     expect parse(with_note(with_note("", first), second), office_rules).notes == [first, second]
   }
@@ -210,7 +214,7 @@ fn expect_row_is_added(layout: Layout, remarks: [Text], name: Str, remark: Str) 
     number: remarks.size + 1,
     recorded: 7,
     vendor,
-    content: :happened("sold", 3, none),
+    content: :tells(Telling { event: "sold", day: 3 }),
     remark,
   }
 

@@ -1,7 +1,7 @@
 // Turns what staff ask to record into the next note.
 import ./calendar { Day }
 import ./mistake { Refused }
-import ./notes { Content, Note, Notebook, Place, Vendor }
+import ./notes { Content, Note, Notebook, Place, Telling, Vendor }
 import ./rules { Rules }
 
 pub type Request = event(Report) | withdrawal(number: Int, remark: Text) | correction(Correction)
@@ -23,21 +23,26 @@ pub data Correction { number: Int, day: Day?, place: Text?, is_new_place: Bool }
 // Whether the note tells of what staff gave, and is filed under the vendor that they named.
 pub spec fn Request.is_met_by(self, note: Note, earlier: [Note]) -> Bool {
   match self {
-    :event(report) => note.content is :happened(event, day, place)
-      and event == report.event
-      and day == (report.day else note.recorded)
-      and is_named(place, report.place)
+    :event(report) => note.content is :tells(told)
+      and told.corrects is none
+      and told.event == report.event
+      and told.day == (report.day else note.recorded)
+      and is_named(told.place, report.place)
       and Vendor.named(report.vendor) is some(typed)
       and typed.key == note.vendor.key
       and note.remark == report.remark
     :withdrawal(wrong, remark) => note.content == :withdraws(wrong) and note.remark == remark
     :correction(given) => earlier.get(given.number - 1) is some(wrong)
-      and wrong.content is :happened(event, day, place) | :corrects(_, event, day, place)
-      and note.content is :corrects(number, name, on, named)
-      and number == given.number
-      and name == event
-      and on == (given.day else day)
-      and (if given.place is none { named == place } else { is_named(named, given.place) })
+      and wrong.content is :tells(was)
+      and note.content is :tells(now)
+      and now.corrects == given.number
+      and now.event == was.event
+      and now.day == (given.day else was.day)
+      and (if given.place is none {
+        now.place == was.place
+      } else {
+        is_named(now.place, given.place)
+      })
       and note.vendor == wrong.vendor
       and note.remark == wrong.remark
   }
@@ -62,7 +67,7 @@ pub fn add_to_notebook(edit book: Notebook, rules: Rules, request: Request, toda
     :withdrawal(wrong, why) => (book.note(wrong).vendor, :withdraws(wrong), why)
     :correction(given) => {
       wrong = book.note(given.number)
-      (wrong.vendor, corrected(given, book, rules), wrong.remark)
+      (wrong.vendor, corrected(given, wrong.vendor, book, rules), wrong.remark)
     }
   }
 
@@ -78,18 +83,18 @@ fn content_of(report: Report, book: Notebook, rules: Rules, today: Day) -> Conte
   }
 
   place = place_of(report.event, report.place, report.is_new_place, book, rules)
-  :happened(report.event, report.day else today, place)
+  :tells(Telling { event: report.event, day: report.day else today, place })
 }
 
-fn corrected(given: Correction, book: Notebook, rules: Rules) -> Content {
-  was = book.standing_event(given.number)
+fn corrected(given: Correction, vendor: Vendor, book: Notebook, rules: Rules) -> Content {
+  was = book.telling_to_cancel(given.number, vendor)
   place = if given.place is none and not given.is_new_place {
     was.place
   } else {
-    place_of(was.name, given.place, given.is_new_place, book, rules)
+    place_of(was.event, given.place, given.is_new_place, book, rules)
   }
 
-  :corrects(given.number, was.name, given.day else was.day, place)
+  :tells(Telling { event: was.event, day: given.day else was.day, place, corrects: given.number })
 }
 
 // A misspelled place would hide a clash, so staff have to say when a place is new.

@@ -5,7 +5,7 @@ import ./clashes { Clash }
 import ./difference { Span }
 import ./impact { Change, Impact, Moves }
 import ./look_alikes
-import ./notes { Note, Place, Vendor }
+import ./notes { Note, Telling, Vendor }
 import ./office { Holding, Office, Standing }
 import ./periods { Cause, Period }
 import ./places { Stay }
@@ -128,9 +128,8 @@ pub fn effect_of(effect: Impact) -> Text {
 
 // The answer to the command that added the note.
 pub fn recorded(effect: Impact) -> Text {
-  (some(was), some(now)) = (effect.corrected, effect.note.event()) else return effect_of(effect)
-  right = dated_text(now.name, now.day, now.place)
-  wrong = dated_text(was.name, was.day, was.place)
+  (some(was), some(now)) = (effect.corrected, effect.note.telling()) else return effect_of(effect)
+  (right, wrong) = (dated_text(now), dated_text(was))
   "Corrected for {effect.note.vendor.name}: {right} (was {wrong})\n{changes_text(effect)}"
 }
 
@@ -193,16 +192,15 @@ fn span_text(span: Span) -> Text {
 
 fn content_text(note: Note) -> Text {
   match note.content {
-    :happened(event, day, place) =>
-      dated_text(event, day, place) + lateness_text(note.recorded - day)
+    :tells(told) => {
+      text = dated_text(told) + lateness_text(note.recorded - told.day)
+      if told.corrects is some(number) { "{text}, correcting note {number}" } else { text }
+    }
     :withdraws(number) => "note {number} was wrong"
-    :corrects(number, event, day, place) => "{dated_text(event, day, place)}{lateness_text(note.recorded - day)}, correcting note {number}"
   }
 }
 
-fn dated_text(event: Str, day: Day, place: Place?) -> Text {
-  "{notes.event_text(event, place)} on {date(day)}"
-}
+fn dated_text(told: Telling) -> Text { "{told.event_text()} on {date(told.day)}" }
 
 fn lateness_text(days_late: Int) -> Text {
   if days_late == 0 { return "" }
