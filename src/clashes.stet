@@ -1,7 +1,7 @@
 // Finds the days on which two vendors have one place.
 import ./calendar { Day }
 import ./difference { Span }
-import ./notes { Place, Vendor }
+import ./names { Place, Vendor }
 import ./places { Stay, has_stay }
 
 // `first` comes before `second` by name.

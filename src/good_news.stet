@@ -4,8 +4,9 @@ import ./calendar { Day }
 import ./fairness
 import ./impact
 import ./meaning { applies, days_left, happened, holds, lapses }
+import ./names { Vendor }
 import ./noted
-import ./notes { Content, Event, Note, Notebook, Vendor }
+import ./notes { Content, Event, Note, Notebook }
 import ./rules { Clause, Condition, Rules }
 
 // `untouched` names conditions that the event can't change, and `safe` names those to which it can

@@ -2,8 +2,9 @@
 import ./calendar { Day }
 import ./clashes { Clash }
 import ./difference { Span, days_only_in, includes }
+import ./names { Vendor }
 import ./noted
-import ./notes { Note, Notebook, Refusal, Telling, Vendor }
+import ./notes { Note, Notebook, Refusal, Telling }
 import ./places { Stay, has_stay }
 import ./rules { Condition, Rules }
 import ./timeline { Timeline, periods_of }

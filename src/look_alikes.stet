@@ -1,7 +1,8 @@
 // Finds vendors who may be one person, written in more than one way.
 import text_search
 import unicode
-import ./notes { Note, Vendor }
+import ./names { Vendor }
+import ./notes { Note }
 
 // Returns each group of look-alike vendors as their first notes. The groups, and the notes in each,
 // are in the order of `all`.

@@ -7,7 +7,8 @@ import zone
 import ./calendar { date }
 import ./impact { Impact }
 import ./mistake { Refused }
-import ./notes { Notebook, Vendor }
+import ./names { Vendor }
+import ./notes { Notebook }
 import ./office { Office, Standing }
 import ./recording { Correction, Report, Request }
 import ./reports
@@ -99,7 +100,7 @@ fn office_today(book: Notebook, rules: Rules) -> Office {
 }
 
 fn find_vendor(office: Office, typed: Str) -> Vendor {
-  name = notes.without_direction_marks(typed)
+  name = names.without_direction_marks(typed)
   office.vendor(name)
     else fail Refused { message: "no note about \"{name}\" was recorded by {date(office.today)}" }
 }

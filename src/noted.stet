@@ -1,7 +1,8 @@
 // What the rules mean for a vendor, given the office's notes. Like src/meaning.stet, it's only for
 // claims.
 import ./meaning { happened, happened_at }
-import ./notes { Event, Note, Notebook, Place, Telling, Vendor }
+import ./names { Place, Vendor }
+import ./notes { Event, Note, Notebook, Telling }
 import ./rules { Rules }
 
 // Whether a note about this vendor tells of the event on that day, and hasn't been withdrawn or

@@ -1,59 +1,6 @@
 // The office's notes. Each has the day that it was recorded, apart from the day that it tells of.
-import unicode
 import ./calendar { Day }
-
-// Two spellings are the same vendor if they have the same key.
-pub type Vendor { pub readonly name: Text, pub readonly key: Text }
-
-pub fn Vendor.named(typed: Str) -> Vendor? {
-  (name, key) = try name_and_key(typed)
-  Vendor { name, key }
-}
-
-// Somewhere to sell. Its spellings match as a vendor's do.
-pub type Place { pub readonly name: Text, pub readonly key: Text }
-
-pub fn Place.named(typed: Str) -> Place? {
-  (name, key) = try name_and_key(typed)
-  Place { name, key }
-}
-
-// Returns none for a name that's blank or can't be printed.
-fn name_and_key(typed: Str) -> (Text, Text)? {
-  name = unicode.words(without_direction_marks(typed)).join(" ")
-  key = name_key(name)
-  if key.is_empty() or name.chars.any(char => char.is_unsafe_to_print()) { return none }
-
-  (name, key)
-}
-
-// These come with pasted Arabic and Hebrew names. If they were shown, they could turn a row around.
-pub fn without_direction_marks(name: Str) -> Text {
-  if name.is_ascii() { return name }
-
-  var kept = ""
-  for char in name.chars {
-    if not is_direction_mark(char) { kept.push_char(char) }
-  }
-
-  kept
-}
-
-fn is_direction_mark(char: Char) -> Bool {
-  char is '\u{61c}' | '\u{200e}' | '\u{200f}' | '\u{202a}'..='\u{202e}' | '\u{2066}'..='\u{2069}'
-}
-
-// Turkish pairs I with ı and İ with i, where other languages pair I with i. So for case not to
-// count, all four have to be one letter.
-fn name_key(name: Str) -> Text {
-  var visible = ""
-  for char in name.chars {
-    if not unicode.is_default_ignorable(char) { visible.push_char(char) }
-  }
-
-  folded = unicode.name_key(visible.words().list().join(" "))
-  unicode.nfc(folded.replace("ı", "i").replace("i\u{307}", "i"))
-}
+import ./names { Place, Vendor }
 
 pub type Content = tells(Telling) | withdraws(number: Int)
 

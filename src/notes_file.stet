@@ -4,7 +4,8 @@ import time
 import unicode
 import ./calendar
 import ./mistake { Mistake }
-import ./notes { Content, Note, Notebook, Place, Telling, Vendor }
+import ./names { Place, Vendor }
+import ./notes { Content, Note, Notebook, Telling }
 import ./rules { Rules }
 
 // A row has `event` and `happened`, or `withdraws`. A correction has all three, since it withdraws
@@ -143,7 +144,7 @@ fn read_event(cell: Str, reader: csv.Reader, rules: Rules) -> (Text, Place?) {
 // that guards a name such as 007 from spreadsheets, and that would stay in the name.
 fn unmarked_cell(reader: csv.Reader, column: Str) -> Text {
   written = reader.get(column) else panic("the header has every column")
-  csv.unescape_formula(notes.without_direction_marks(written))
+  csv.unescape_formula(names.without_direction_marks(written))
 }
 
 // Adds a row to a text that `parse` has accepted, in that text's columns and line endings.

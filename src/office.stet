@@ -1,8 +1,9 @@
 // What the office knew at the end of one day. Every answer is worked out from this alone.
 import ./calendar { Day }
 import ./clashes { Clash }
+import ./names { Place, Vendor }
 import ./noted
-import ./notes { Note, Place, Vendor }
+import ./notes { Note }
 import ./places { Stay }
 import ./rules { Rules }
 import ./timeline { Timeline, periods_of }

@@ -4,8 +4,9 @@ part proofs/places
 import ./calendar { Day, DayOrEnd }
 import ./difference { Span, days_only_in, includes }
 import ./meaning
+import ./names { Place, Vendor }
 import ./noted
-import ./notes { Event, Note, Place, Vendor }
+import ./notes { Event, Note }
 import ./periods { Periods }
 import ./rules { Condition, Rules }
 import ./timeline { Timeline, periods_of }

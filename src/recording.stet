@@ -1,7 +1,8 @@
 // Turns what staff ask to record into the next note.
 import ./calendar { Day }
 import ./mistake { Refused }
-import ./notes { Content, Note, Notebook, Place, Telling, Vendor }
+import ./names { Place, Vendor }
+import ./notes { Content, Note, Notebook, Telling }
 import ./rules { Rules }
 
 pub type Request = event(Report) | withdrawal(number: Int, remark: Text) | correction(Correction)

@@ -5,7 +5,8 @@ import ./clashes { Clash }
 import ./difference { Span }
 import ./impact { Change, Impact, Moves }
 import ./look_alikes
-import ./notes { Note, Telling, Vendor }
+import ./names { Vendor }
+import ./notes { Note, Telling }
 import ./office { Holding, Office, Standing }
 import ./periods { Cause, Period }
 import ./places { Stay }

@@ -3,8 +3,9 @@ part proofs/timeline
 
 import ./calendar { Day }
 import ./meaning
+import ./names { Vendor }
 import ./noted
-import ./notes { Event, Note, Vendor }
+import ./notes { Event, Note }
 import ./periods { Cause, Period, Periods, Turn }
 import ./rules { Clause, Condition, Effect, Guard, Rules, Trigger }
 import ./signals { Signals }
