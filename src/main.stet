@@ -100,9 +100,11 @@ fn office_today(book: Notebook, rules: Rules) -> Office {
 }
 
 fn find_vendor(office: Office, typed: Str) -> Vendor {
+  if office.vendor(typed) is some(vendor) { return vendor }
+
+  // The refusal quotes what was typed, where a direction mark could turn the message around.
   name = names.without_direction_marks(typed)
-  office.vendor(name)
-    else fail Refused { message: "no note about \"{name}\" was recorded by {date(office.today)}" }
+  fail Refused { message: "no note about \"{name}\" was recorded by {date(office.today)}" }
 }
 
 // An effect is worked out from the whole notebook, as it stood when the note was recorded. The

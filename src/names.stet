@@ -1,5 +1,6 @@
 // The names of vendors and places: which can be used, and which spellings are the same.
 import unicode
+import ./mistake { Refused }
 
 // Two spellings are the same vendor if they have the same key.
 pub type Vendor { pub readonly name: Text, pub readonly key: Text }
@@ -9,12 +10,20 @@ pub fn Vendor.named(typed: Str) -> Vendor? {
   Vendor { name, key }
 }
 
+pub fn Vendor.parse(typed: Str) -> Vendor { Vendor.named(typed) else fail bad_name("vendor") }
+
 // Somewhere to sell. Its spellings match as a vendor's do.
 pub type Place { pub readonly name: Text, pub readonly key: Text }
 
 pub fn Place.named(typed: Str) -> Place? {
   (name, key) = try name_and_key(typed)
   Place { name, key }
+}
+
+pub fn Place.parse(typed: Str) -> Place { Place.named(typed) else fail bad_name("place") }
+
+fn bad_name(owner: Str) -> Refused {
+  Refused { message: "the {owner}'s name is blank, or can't be printed" }
 }
 
 // Returns none for a name that's blank or can't be printed.
@@ -27,6 +36,7 @@ fn name_and_key(typed: Str) -> (Text, Text)? {
 }
 
 // These come with pasted Arabic and Hebrew names. If they were shown, they could turn a row around.
+// `named` and `parse` remove them, so other code needs this only for text that isn't yet a name.
 pub fn without_direction_marks(name: Str) -> Text {
   if name.is_ascii() { return name }
 
@@ -37,6 +47,8 @@ pub fn without_direction_marks(name: Str) -> Text {
 
   kept
 }
+
+pub fn has_direction_marks(text: Str) -> Bool { text.chars.any(is_direction_mark) }
 
 fn is_direction_mark(char: Char) -> Bool {
   char is '\u{61c}' | '\u{200e}' | '\u{200f}' | '\u{202a}'..='\u{202e}' | '\u{2066}'..='\u{2069}'

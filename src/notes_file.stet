@@ -3,7 +3,7 @@ import csv
 import time
 import unicode
 import ./calendar
-import ./mistake { Mistake }
+import ./mistake { Mistake, Refused }
 import ./names { Place, Vendor }
 import ./notes { Content, Note, Notebook, Telling }
 import ./rules { Rules }
@@ -79,7 +79,9 @@ fn read_rows(text: Str, rules: Rules) -> Notebook {
 
   var spellings = Map<Text, Place>()
   while reader.next() {
-    var note = read_note(reader, rules)
+    var note = read_note(reader, rules) catch Refused(refused) {
+      fail Mistake { line: reader.line, message: refused.message }
+    }
 
     // Every note gets a place as it was first spelled, so every answer does.
     if edit note.content is :tells(Telling { place: some(place), .. }) {
@@ -96,17 +98,15 @@ fn read_rows(text: Str, rules: Rules) -> Notebook {
 
 fn read_note(reader: csv.Reader, rules: Rules) -> Note {
   row = reader.decode<Row>(csv.RecordOptions { unescape_formulas: true })
-  line = reader.line
-  vendor = Vendor.named(unmarked_cell(reader, "vendor"))
-    else fail Mistake { line, message: "the vendor's name is blank, or can't be printed" }
+  is_marked = names.has_direction_marks(row.vendor)
+  vendor = Vendor.parse(if is_marked { unmarked_cell(reader, "vendor") } else { row.vendor })
   content: Content = match (row.event, row.happened, row.withdraws) {
     (some(cell), some(date), corrects) => {
       (event, place) = read_event(cell, reader, rules)
       :tells(Telling { event, day: date.day_number(), place, corrects })
     }
     (none, none, some(number)) => :withdraws(number)
-    else => fail Mistake {
-      line,
+    else => fail Refused {
       message: "fill in either event and happened, or just withdraws. A correction has all three",
     }
   }
@@ -124,24 +124,25 @@ fn read_note(reader: csv.Reader, rules: Rules) -> Note {
 fn read_event(cell: Str, reader: csv.Reader, rules: Rules) -> (Text, Place?) {
   if rules.events.has(cell) { return (cell, none) }
 
-  line = reader.line
-  [event, "at", ..] = unicode.words(cell)
-    else fail Mistake { line, message: "the rules have no event named {cell}" }
-  if not rules.events.has(event) {
-    fail Mistake { line, message: "the rules have no event named {event}" }
+  words = unicode.words(cell)
+  [event, "at", ..] = words else fail unknown_event(cell)
+  if not rules.events.has(event) { fail unknown_event(event) }
+  rules.check_takes_place(event)
+
+  // A mark before the place has been refused by now, so any others are in its name.
+  if names.has_direction_marks(cell) {
+    return read_event(unmarked_cell(reader, "event"), reader, rules)
   }
 
-  if not rules.takes_place(event) {
-    fail Mistake { line, message: "{event} doesn't take a place" }
-  }
-
-  place = Place.named(unicode.words(unmarked_cell(reader, "event"))[2..].join(" "))
-    else fail Mistake { line, message: "the place's name is blank, or can't be printed" }
-  (event, place)
+  (event, Place.parse(words[2..].join(" ")))
 }
 
-// Reads a cell that has a name in it. Direction marks have to go first, or one could hide the '
-// that guards a name such as 007 from spreadsheets, and that would stay in the name.
+fn unknown_event(name: Str) -> Refused {
+  Refused { message: "the rules have no event named {name}" }
+}
+
+// Reads a cell again, with its direction marks taken out first. A mark can hide the ' that guards
+// a name such as 007 from spreadsheets, so that decoding leaves it in the name.
 fn unmarked_cell(reader: csv.Reader, column: Str) -> Text {
   written = reader.get(column) else panic("the header has every column")
   csv.unescape_formula(names.without_direction_marks(written))

@@ -100,15 +100,11 @@ fn corrected(given: Correction, vendor: Vendor, book: Notebook, rules: Rules) ->
 
 // A misspelled place would hide a clash, so staff have to say when a place is new.
 fn place_of(event: Str, given: Text?, is_new: Bool, book: Notebook, rules: Rules) -> Place? {
-  if not rules.takes_place(event) {
-    if given is none and not is_new { return none }
+  if not rules.takes_place(event) and given is none and not is_new { return none }
 
-    fail Refused { message: "{event} doesn't take a place" }
-  }
-
+  rules.check_takes_place(event)
   name = given else fail Refused { message: "{event} needs a place, so add --at PLACE" }
-  typed = Place.named(name)
-    else fail Refused { message: "the place's name is blank, or can't be printed" }
+  typed = Place.parse(name)
   first = book.notes.filter_map(note => note.place()).first_where(each => each.key == typed.key)
   place = first else typed
   is_listed = notes.events(book.notes).any(each => each.place?.key == place.key)
@@ -129,8 +125,7 @@ fn place_of(event: Str, given: Text?, is_new: Bool, book: Notebook, rules: Rules
 // A misspelled name would file the note where it can't help its vendor, and a newcomer who shares a
 // name would take over someone's standing. So staff have to say when a vendor is new.
 fn vendor_of(report: Report, book: Notebook) -> Vendor {
-  typed = Vendor.named(report.vendor)
-    else fail Refused { message: "the vendor's name is blank, or can't be printed" }
+  typed = Vendor.parse(report.vendor)
   known = notes.first_spelling(book.notes, typed)
   if known is none and not report.is_new_vendor {
     fail Refused {

@@ -1,5 +1,6 @@
 // What a rules file says. src/rules_parser.stet reads one.
 import ./calendar { Length }
+import ./mistake { Refused }
 import ./periods { Turn }
 
 pub type Rules {
@@ -32,6 +33,10 @@ pub fn Rules.placed(self) -> read Condition? {
 // Whether a note of this event may name a place.
 pub fn Rules.takes_place(self, event: Str) -> Bool {
   @placed() is some(condition) and condition.clauses.any(clause => clause.starts_on(event))
+}
+
+pub fn Rules.check_takes_place(self, event: Str) {
+  if not @takes_place(event) { fail Refused { message: "{event} doesn't take a place" } }
 }
 
 pub data Condition {
