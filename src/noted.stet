@@ -100,6 +100,35 @@ pub spec fn give_same_places(rules: Rules, a: [Note], b: [Note], vendor: Vendor)
   meaning.give_same_places(rules, events(a, vendor), events(b, vendor))
 }
 
+// Whether the same events stand for the vendor in both, on the same days.
+spec fn tell_the_same(a: [Note], b: [Note], vendor: Vendor) -> Bool {
+  every event: Text {
+    every day: Int {
+      stands(a, vendor, event, day) == stands(b, vendor, event, day)
+    }
+  }
+}
+
+// Each proof below that compares two lists of notes ends with this step.
+proof fn same_events_give_same_days(rules: Rules, a: [Note], b: [Note], vendor: Vendor) {
+  require tell_the_same(a, b, vendor)
+  claim give_same_days(rules, a, b, vendor)
+
+  meaning.only_what_happened_matters(rules.conditions, events(a, vendor), events(b, vendor))
+}
+
+// Those that are also about places end with this one too.
+proof fn same_namings_give_same_places(rules: Rules, a: [Note], b: [Note], vendor: Vendor) {
+  require tell_the_same(a, b, vendor)
+  require every event: Text, place: Text, day: Int {
+    stands_at(a, vendor, event, place, day) == stands_at(b, vendor, event, place, day)
+  }
+
+  claim give_same_places(rules, a, b, vendor)
+
+  meaning.only_what_was_named_matters(rules, events(a, vendor), events(b, vendor))
+}
+
 pub proof fn no_place_without_a_note(rules: Rules, all: [Note]) {
   claim every vendor: Vendor, place: Text, day: Int {
     if has_place(rules, all, vendor, place, day) {
@@ -114,18 +143,8 @@ pub proof fn other_vendors_are_ignored(rules: Rules, a: [Note], b: [Note], vendo
   claim give_same_days(rules, a, b, vendor)
   claim give_same_places(rules, a, b, vendor)
 
-  prove every event: Text {
-    every day: Int {
-      stands(a, vendor, event, day) == stands(b, vendor, event, day)
-    }
-  }
-
-  prove every event: Text, place: Text, day: Int {
-    stands_at(a, vendor, event, place, day) == stands_at(b, vendor, event, place, day)
-  }
-
-  meaning.only_what_happened_matters(rules.conditions, events(a, vendor), events(b, vendor))
-  meaning.only_what_was_named_matters(rules, events(a, vendor), events(b, vendor))
+  same_events_give_same_days(rules, a, b, vendor)
+  same_namings_give_same_places(rules, a, b, vendor)
 }
 
 // Whether `b` has the notes of `a` in another order, recorded on any days. The note at `at` in `a`
@@ -169,27 +188,17 @@ pub proof fn arrival_is_ignored(
   claim give_same_days(rules, a.notes, b.notes, vendor)
   claim give_same_places(rules, a.notes, b.notes, vendor)
 
+  // Each note of `b` is a note of `a`, and counts just if that does.
+  prove every position in 0..b.notes.size {
+    any at in 0..a.notes.size { positions[at] == position }
+  }
+
   prove every at, position in positions {
     counts(a.notes[at], a.notes, vendor) == counts(b.notes[position], b.notes, vendor)
   }
 
-  prove every event: Text {
-    every day: Int {
-      stands(a.notes, vendor, event, day) == stands(b.notes, vendor, event, day)
-    }
-  }
-
-  meaning.only_what_happened_matters(
-    rules.conditions,
-    events(a.notes, vendor),
-    events(b.notes, vendor),
-  )
-
-  prove every event: Text, place: Text, day: Int {
-    stands_at(a.notes, vendor, event, place, day) == stands_at(b.notes, vendor, event, place, day)
-  }
-
-  meaning.only_what_was_named_matters(rules, events(a.notes, vendor), events(b.notes, vendor))
+  same_events_give_same_days(rules, a.notes, b.notes, vendor)
+  same_namings_give_same_places(rules, a.notes, b.notes, vendor)
 }
 
 spec fn without_place(note: Note) -> Note {
@@ -203,13 +212,7 @@ pub proof fn places_change_no_condition(rules: Rules, a: [Note], b: [Note], vend
   require a.size == b.size, every at, note in a { without_place(b[at]) == without_place(note) }
   claim give_same_days(rules, a, b, vendor)
 
-  prove every event: Text {
-    every day: Int {
-      stands(a, vendor, event, day) == stands(b, vendor, event, day)
-    }
-  }
-
-  meaning.only_what_happened_matters(rules.conditions, events(a, vendor), events(b, vendor))
+  same_events_give_same_days(rules, a, b, vendor)
 }
 
 // A correction that keeps the day changes no day of any condition.
@@ -224,17 +227,7 @@ pub proof fn corrected_place_changes_no_condition(rules: Rules, book: Notebook, 
   spec vendor = book.notes[number - 1].vendor
   claim give_same_days(rules, before, after, vendor)
 
-  prove every event: Text {
-    every day: Int {
-      stands(before, vendor, event, day) == stands(after, vendor, event, day)
-    }
-  }
-
-  meaning.only_what_happened_matters(
-    rules.conditions,
-    events(before, vendor),
-    events(after, vendor),
-  )
+  same_events_give_same_days(rules, before, after, vendor)
 }
 
 // Whether `right` has the notes of `before`, but with this day and place in note `number`.
@@ -285,20 +278,6 @@ pub proof fn correction_is_as_if_right(
     counts(corrected[at], corrected, vendor) == (at != at_fault and counts(note, right, vendor))
   }
 
-  prove every event: Text {
-    every day: Int {
-      stands(corrected, vendor, event, day) == stands(right, vendor, event, day)
-    }
-  }
-
-  prove every event: Text, place: Text, day: Int {
-    stands_at(corrected, vendor, event, place, day) == stands_at(right, vendor, event, place, day)
-  }
-
-  meaning.only_what_happened_matters(
-    rules.conditions,
-    events(corrected, vendor),
-    events(right, vendor),
-  )
-  meaning.only_what_was_named_matters(rules, events(corrected, vendor), events(right, vendor))
+  same_events_give_same_days(rules, corrected, right, vendor)
+  same_namings_give_same_places(rules, corrected, right, vendor)
 }

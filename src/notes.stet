@@ -147,11 +147,6 @@ pub fn known_on(notes: [Note], day: Day) -> List<Note> {
   notes.filter(note => note.recorded <= day)
 }
 
-pub proof fn later_notes_are_ignored(notes: [Note], later: [Note], all: [Note], day: Day) {
-  require all == notes + later, every note in later { note.recorded > day }
-  claim known_on(all, day) == known_on(notes, day)
-}
-
 pub fn about(notes: [Note], vendor: Vendor) -> List<Note> {
   notes.filter(note => note.vendor.key == vendor.key)
 }
@@ -187,7 +182,9 @@ pub fn events(notes: [Note]) -> List<Event> {
   found
 }
 
-pub proof fn lateness_is_ignored(late: [Note], on_time: [Note], event: Event) {
+// `noted.arrival_is_ignored` covers the days and the places. This adds the rest of an event: the
+// number of its note, which a period cites, and its place even if nobody comes to have that.
+pub proof fn lateness_changes_no_event(late: [Note], on_time: [Note], event: Event) {
   require late.size == on_time.size
   require every at, note in late {
     on_time[at] == Note { ..note, recorded: on_time[at].recorded }
