@@ -84,7 +84,7 @@ pub proof fn nothing_holds_on_an_always_end(
 
   spec condition = rules.conditions[at]
 
-  require condition.clauses.has(clause), clause.effect is :always_ends
+  require condition.clauses.has(clause), clause.verb is :always_ends
   require meaning.applies(clause, rules.conditions[..at], events, day)
 
   claim not holds(rules.conditions, events, condition.name, day)

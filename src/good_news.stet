@@ -29,7 +29,7 @@ fn Reach.leaves_alone(self, condition: Condition) -> Bool {
 
 fn Reach.only_helps(self, condition: Condition) -> Bool {
   condition.paused_by.all(name => @safe.has(name)) and condition.clauses.all(clause => {
-    match clause.effect {
+    match clause.verb {
       :ends | :always_ends => @never_adds(clause)
       :starts | :renews => @never_stops(clause)
     }

@@ -2,7 +2,7 @@
 // written for claims to use. It's never run, and shares only the length of a term with the code.
 import ./calendar
 import ./notes { Event }
-import ./rules { Clause, Condition, Effect, Rules }
+import ./rules { Clause, Condition, Rules, Verb }
 import ./signals { term }
 
 // Whether the condition with this name holds on `day`.
@@ -72,7 +72,7 @@ pub spec fn calls_for_an_end(
 }
 
 pub spec fn calls_for(
-  effect: Effect,
+  verb: Verb,
   condition: Condition,
   above: [Condition],
   events: [Event],
@@ -80,9 +80,7 @@ pub spec fn calls_for(
 ) -> Bool {
   decreases (above.size, 2, 0)
 
-  any clause in condition.clauses {
-    clause.effect == effect and applies(clause, above, events, day)
-  }
+  any clause in condition.clauses { clause.verb == verb and applies(clause, above, events, day) }
 }
 
 pub spec fn applies(clause: Clause, above: [Condition], events: [Event], day: Int) -> Bool {
@@ -224,7 +222,7 @@ pub spec fn holds_placed(rules: Rules, events: [Event], day: Int) -> Bool {
 // Whether a start that names the place applies on `day`.
 pub spec fn is_given(rules: Rules, events: [Event], place: Str, day: Int) -> Bool {
   rules.placed() is some(condition) and any clause in condition.clauses {
-    clause.effect is :starts
+    clause.verb is :starts
       and clause.trigger is :event(name)
       and happened_at(events, name, place, day)
       and applies(clause, rules.conditions, events, day)

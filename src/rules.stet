@@ -47,10 +47,10 @@ pub data Condition {
 }
 
 // One trigger of a line such as `ends on no_show unless agreed_absence`.
-pub data Clause { effect: Effect, trigger: Trigger, guard: Guard? }
+pub data Clause { verb: Verb, trigger: Trigger, guard: Guard? }
 
 pub fn Clause.starts_on(self, event: Str) -> Bool {
-  @effect is :starts and @trigger is :event(name) and name == event
+  @verb is :starts and @trigger is :event(name) and name == event
 }
 
 // Whether the guard asks for the opposite of what the trigger implies.
@@ -58,8 +58,9 @@ pub fn Clause.contradicts_itself(self) -> Bool {
   @guard is some(guard) and @trigger.implied_guard() == guard.opposite()
 }
 
-// On one day, `always_ends` beats `starts`, which beats `ends`, which beats `renews`.
-pub type Effect = starts | ends | always_ends | renews
+// The words that a line begins with. On one day, `always_ends` beats `starts`, which beats `ends`,
+// which beats `renews`.
+pub type Verb = starts | ends | always_ends | renews
 
 pub type Trigger = event(Text) | turn(condition: Text, turn: Turn)
 
@@ -79,9 +80,7 @@ pub fn Trigger.implied_guard(self) -> Guard? {
   Guard { condition, must_hold: turn is :starts }
 }
 
-pub fn Condition.has_effect(self, effect: Effect) -> Bool {
-  @clauses.any(clause => clause.effect == effect)
-}
+pub fn Condition.has_verb(self, verb: Verb) -> Bool { @clauses.any(clause => clause.verb == verb) }
 
 // A condition has a name of its own, and only names those above it, so none can depend on itself.
 pub spec fn Condition.can_follow(self, above: [Condition]) -> Bool {

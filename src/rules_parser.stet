@@ -3,7 +3,7 @@ import scan { Scanner }
 import ./calendar { Count, Length, Unit }
 import ./mistake { Mistake }
 import ./periods { Turn }
-import ./rules { Clause, Condition, Effect, Guard, Rules, Trigger }
+import ./rules { Clause, Condition, Guard, Rules, Trigger, Verb }
 
 pub fn parse(text: Str) -> Rules fails Mistake {
   var parser = Parser {}
@@ -81,18 +81,18 @@ fn Parser.read_clause(self, edit words: Scanner, edit condition: Condition) {
       if not words.eat_token(",") { break }
     }
   } else {
-    effect = @read_effect(edit words)
+    verb = @read_verb(edit words)
     triggers = @read_triggers(edit words)
     guard = @read_guard(edit words)
     for trigger in triggers {
-      clause = Clause { effect, trigger, guard }
+      clause = Clause { verb, trigger, guard }
       if clause.contradicts_itself() { fail @never_applies(trigger) }
       condition.clauses.push(clause)
     }
   }
 }
 
-fn Parser.read_effect(self, edit words: Scanner) -> Effect {
+fn Parser.read_verb(self, edit words: Scanner) -> Verb {
   if eat_keyword(edit words, "starts") { return :starts }
   if eat_keyword(edit words, "ends") { return :ends }
   if eat_keyword(edit words, "renews") { return :renews }
@@ -198,9 +198,9 @@ fn Parser.finish_condition(edit self) {
 
 // Finds lines that could never do anything, since their author must have meant something else.
 fn flaw(condition: Condition) -> Str? {
-  if not condition.has_effect(:starts) { return "has nothing that starts it" }
+  if not condition.has_verb(:starts) { return "has nothing that starts it" }
   if condition.lapse is none {
-    if condition.has_effect(:renews) { return "has no lapse to renew" }
+    if condition.has_verb(:renews) { return "has no lapse to renew" }
     if not condition.paused_by.is_empty() { return "has no lapse to pause" }
   }
 
@@ -213,14 +213,14 @@ fn flaw(condition: Condition) -> Str? {
 
 // A start undoes a plain end on the same day, and `always ends` undoes a start.
 fn is_always_undone(clause: Clause, condition: Condition) -> Bool {
-  stronger: Effect = match clause.effect {
+  stronger: Verb = match clause.verb {
     :ends => :starts
     :starts => :always_ends
     :always_ends | :renews => return false
   }
 
   rivals = condition.clauses.filter(
-    other => other.effect == stronger and clause.trigger.sets_off(other.trigger)
+    other => other.verb == stronger and clause.trigger.sets_off(other.trigger)
   )
   if rivals.is_empty() { return false }
 

@@ -1,4 +1,4 @@
-import ./model { Line, Plan, Proviso, Verb, When }
+import ./model { Line, Plan, Proviso, When }
 
 const sample = """
   # Every kind of line
@@ -28,12 +28,12 @@ test "every kind of line is read" {
   expect read_rules.conditions[1] == Condition {
     name: "spot",
     clauses: [
-      Clause { effect: :starts, trigger: :event("given"), guard: unless_away },
-      Clause { effect: :starts, trigger: :event("sold"), guard: unless_away },
-      Clause { effect: :ends, trigger: :turn("away", :lapses), guard: unless_away },
-      Clause { effect: :always_ends, trigger: :event("gone"), guard: while_away },
-      Clause { effect: :renews, trigger: :turn("away", :starts), guard: none },
-      Clause { effect: :renews, trigger: :turn("away", :ends), guard: none },
+      Clause { verb: :starts, trigger: :event("given"), guard: unless_away },
+      Clause { verb: :starts, trigger: :event("sold"), guard: unless_away },
+      Clause { verb: :ends, trigger: :turn("away", :lapses), guard: unless_away },
+      Clause { verb: :always_ends, trigger: :event("gone"), guard: while_away },
+      Clause { verb: :renews, trigger: :turn("away", :starts), guard: none },
+      Clause { verb: :renews, trigger: :turn("away", :ends), guard: none },
     ],
     lapse: Length { count: 14, unit: :day },
     paused_by: ["away"],
@@ -170,31 +170,31 @@ const triggers: List<When> = [
 
 const provisos: List<Proviso> = [:always, :during(0), :outside(0), :during(1), :outside(1)]
 
-fn every_line(verb: Verb) -> List<Line> {
+fn every_line(verb: model.Verb) -> List<Line> {
   triggers.flat_map(when => provisos.map(proviso => Line { verb, when, proviso }))
 }
 
 test "a line is refused just if the model has no day on which it applies" {
-  for line in every_line(each(Verb.all)) { expect_models_verdict([line]) }
+  for line in every_line(each(model.Verb.all)) { expect_models_verdict([line]) }
 }
 
 test "a line with a trigger that can never apply is refused, even if its others could" {
   (trigger, guard) = each(("c ends", "while c"), ("c lapses", "while c"), ("c starts", "unless c"))
   listed = each("{trigger}, d starts", "d starts, {trigger}", "d starts, {trigger}, d ends")
   above = "lapses after 1 day;condition d;starts on b;condition e;starts on a;lapses after 1 day"
-  expect mistake_in("{above};{each(Verb.all).words} when {listed} {guard}")
+  expect mistake_in("{above};{each(model.Verb.all).words} when {listed} {guard}")
     == "10: \"when {trigger} {guard}\" can never apply"
 }
 
 test "a start and another line are refused just if the model always has one undo the other" {
-  verb = each(Verb.all)
+  verb = each(model.Verb.all)
   for start in every_line(:starts) {
     for other in every_line(verb) { expect_models_verdict([start, other]) }
   }
 }
 
 test "a line is refused just if the model always has one of two others undo it" {
-  (weak, strong): (Verb, Verb) = each((:ends, :starts), (:starts, :always_ends))
+  (weak, strong): (model.Verb, model.Verb) = each((:ends, :starts), (:starts, :always_ends))
   proviso = each(provisos)
   for line in every_line(weak) {
     first = Line { verb: strong, when: line.when, proviso }

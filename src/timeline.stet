@@ -7,7 +7,7 @@ import ./names { Vendor }
 import ./noted
 import ./notes { Event, Note }
 import ./periods { Cause, Period, Periods, Turn }
-import ./rules { Clause, Condition, Effect, Guard, Rules, Trigger }
+import ./rules { Clause, Condition, Guard, Rules, Trigger, Verb }
 import ./signals { Signals }
 
 // Each condition's periods, in the order of the rules.
@@ -102,23 +102,23 @@ pub fn periods_of(timeline: Timeline, condition: Str) -> read Periods {
   timeline.get(condition) else panic("a condition is derived before any that names it")
 }
 
-// Finds the days on which the condition's clauses have this effect. If a day has several causes,
+// Finds the days on which a clause with this verb applies. If a day has several causes,
 // the first in the rules is kept.
 fn days_of(
-  effect: Effect,
+  verb: Verb,
   condition: Condition,
   events: [Event],
   earlier: Timeline,
 ) -> Map<Day, Cause> {
   claim every day: Day {
     result.has(day) == any clause in condition.clauses {
-      clause.effect == effect and applies(clause, day, events, earlier)
+      clause.verb == verb and applies(clause, day, events, earlier)
     }
   }
 
   var days = Map<Day, Cause>()
   for clause in condition.clauses {
-    if clause.effect == effect { add_days(edit days, clause, events, earlier) }
+    if clause.verb == verb { add_days(edit days, clause, events, earlier) }
   }
 
   days

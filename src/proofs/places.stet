@@ -38,7 +38,7 @@ proof fn namings_have_their_meaning(
 
 spec fn is_naming(naming: Naming, event: Event, condition: Condition, derived: Timeline) -> Bool {
   event.place == naming.place and event.day == naming.day and any clause in condition.clauses {
-    clause.effect is :starts and clause.trigger == :event(event.name) and match clause.guard {
+    clause.verb is :starts and clause.trigger == :event(event.name) and match clause.guard {
       some(guard) => timeline.has_day(derived, guard.condition, event.day) == guard.must_hold
       none => true
     }
