@@ -49,7 +49,7 @@ pub fn Periods.on(self, day: Day) -> read Period? {
 }
 
 // Returns the last period that started on or before `day`, even if it has ended.
-pub fn Periods.last_started(self, day: Day) -> read Period? {
+fn Periods.last_started(self, day: Day) -> read Period? {
   @list.get(@list.partition_point(period => period.from <= day) - 1)
 }
 

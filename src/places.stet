@@ -40,7 +40,7 @@ pub fn of_vendor(rules: Rules, all: [Note], vendor: Vendor) -> List<Stay> {
   proof namings_have_their_meaning(namings, rules, condition, events, derived)
   proof places_have_their_meaning(namings, held, rules, events)
   proof own_events_are_enough(rules, events, all, vendor)
-  only_in(stays_from(namings, held, vendor), [])
+  joined_and_sorted(stays_from(namings, held, vendor))
 }
 
 // Returns every vendor's unbroken stays, with each vendor as their first note spells them.
@@ -122,6 +122,10 @@ fn first_after(day: Day, sorted_days: [Day]) -> DayOrEnd {
 
   sorted_days.get(sorted_days.partition_point(each => each <= day)) else calendar.end
 }
+
+// Starts at one place give stays that touch or overlap. `only_in` joins and sorts whatever it
+// keeps, and here it keeps everything.
+fn joined_and_sorted(stays: [Stay]) -> List<Stay> { only_in(stays, []) }
 
 // Returns what `kept` has and `removed` doesn't, as unbroken stays by first day and then place.
 pub fn only_in(kept: [Stay], removed: [Stay]) -> List<Stay> {

@@ -189,15 +189,16 @@ fn Parser.has_condition(self, name: Str) -> Bool {
 
 fn Parser.finish_condition(edit self) {
   condition = @current.take() else return
-  if flaw(condition) is some(problem) {
+  if flaw_among_lines(condition) is some(problem) {
     fail Mistake { line: @current_line, message: "{condition.name} {problem}" }
   }
 
   @rules.add(condition)
 }
 
-// Finds lines that could never do anything, since their author must have meant something else.
-fn flaw(condition: Condition) -> Str? {
+// Finds lines that could never do anything, given the condition's others, since their author must
+// have meant something else. `read_clause` has already refused a line that contradicts itself.
+fn flaw_among_lines(condition: Condition) -> Str? {
   if not condition.has_verb(:starts) { return "has nothing that starts it" }
   if condition.lapse is none {
     if condition.has_verb(:renews) { return "has no lapse to renew" }
