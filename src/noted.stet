@@ -109,7 +109,7 @@ spec fn tell_the_same(a: [Note], b: [Note], vendor: Vendor) -> Bool {
   }
 }
 
-// Each proof below that compares two lists of notes ends with this step.
+// Each proof below that compares two lists of notes ends with this step, or with the next.
 proof fn same_events_give_same_days(rules: Rules, a: [Note], b: [Note], vendor: Vendor) {
   require tell_the_same(a, b, vendor)
   claim give_same_days(rules, a, b, vendor)
@@ -117,15 +117,22 @@ proof fn same_events_give_same_days(rules: Rules, a: [Note], b: [Note], vendor: 
   meaning.only_what_happened_matters(rules.conditions, events(a, vendor), events(b, vendor))
 }
 
-// Those that are also about places end with this one too.
-proof fn same_namings_give_same_places(rules: Rules, a: [Note], b: [Note], vendor: Vendor) {
+proof fn same_namings_give_same_days_and_places(
+  rules: Rules,
+  a: [Note],
+  b: [Note],
+  vendor: Vendor,
+) {
   require tell_the_same(a, b, vendor)
   require every event: Text, place: Text, day: Int {
     stands_at(a, vendor, event, place, day) == stands_at(b, vendor, event, place, day)
   }
 
+  claim give_same_days(rules, a, b, vendor)
   claim give_same_places(rules, a, b, vendor)
 
+  // The places depend on the days.
+  same_events_give_same_days(rules, a, b, vendor)
   meaning.only_what_was_named_matters(rules, events(a, vendor), events(b, vendor))
 }
 
@@ -143,8 +150,7 @@ pub proof fn other_vendors_are_ignored(rules: Rules, a: [Note], b: [Note], vendo
   claim give_same_days(rules, a, b, vendor)
   claim give_same_places(rules, a, b, vendor)
 
-  same_events_give_same_days(rules, a, b, vendor)
-  same_namings_give_same_places(rules, a, b, vendor)
+  same_namings_give_same_days_and_places(rules, a, b, vendor)
 }
 
 // Whether `b` has the notes of `a` in another order, recorded on any days. The note at `at` in `a`
@@ -197,8 +203,7 @@ pub proof fn arrival_is_ignored(
     counts(a.notes[at], a.notes, vendor) == counts(b.notes[position], b.notes, vendor)
   }
 
-  same_events_give_same_days(rules, a.notes, b.notes, vendor)
-  same_namings_give_same_places(rules, a.notes, b.notes, vendor)
+  same_namings_give_same_days_and_places(rules, a.notes, b.notes, vendor)
 }
 
 spec fn without_place(note: Note) -> Note {
@@ -278,6 +283,5 @@ pub proof fn correction_is_as_if_right(
     counts(corrected[at], corrected, vendor) == (at != at_fault and counts(note, right, vendor))
   }
 
-  same_events_give_same_days(rules, corrected, right, vendor)
-  same_namings_give_same_places(rules, corrected, right, vendor)
+  same_namings_give_same_days_and_places(rules, corrected, right, vendor)
 }
