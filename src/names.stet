@@ -41,6 +41,7 @@ pub fn without_direction_marks(name: Str) -> Text {
   if name.is_ascii() { return name }
 
   var kept = ""
+  kept.reserve(name.size)
   for char in name.chars {
     if not is_direction_mark(char) { kept.push_char(char) }
   }
@@ -58,6 +59,7 @@ fn is_direction_mark(char: Char) -> Bool {
 // count, all four have to be one letter.
 fn name_key(name: Str) -> Text {
   var visible = ""
+  visible.reserve(name.size)
   for char in name.chars {
     if not unicode.is_default_ignorable(char) { visible.push_char(char) }
   }
