@@ -35,12 +35,8 @@ None.
 ## Other rules that a user would notice
 
 ### Dates
-- Today is the date in the machine's time zone. What was known on a date includes all of that day.
-- With `--known-on` and no `--on`, `status` and `places` ask about that same date.
-- An event may be dated in the future, as when an absence is agreed ahead. Endings after the date of
-  the answer are marked "to come", and suppose that no more notes arrive.
-- A note can't be recorded on a date before the last note's, so a clock that went back is refused.
-- Notes whose recorded date is after today are left out, with a warning, unless `--known-on` is given.
+- What was known on a date includes all of that day.
+- An event may be dated in the future, as when an absence is agreed ahead.
 
 ### The rules
 - Names in the rules match exactly.
@@ -79,7 +75,6 @@ None.
 - The same event may be noted twice, and then counts until both notes are withdrawn. A withdrawal
   can't be withdrawn.
 - `timeline` gives a correction's number, and the old number is refused by `correct` and `withdraw`.
-  Withdrawing a correction doesn't bring the old note back.
 - Another spelling of the same place changes nothing, so `correct` refuses it. With just `--on`, a note
   that has no place doesn't need one.
 - A correction's row has the old note's spelling of the vendor, and any extra columns are left blank. A
